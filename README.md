@@ -1,0 +1,3 @@
+# River Gauging Cableway
+
+A TCP server that plays the trolley, winch and current meter of a cableway above a made-up river.

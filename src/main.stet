@@ -1,0 +1,35 @@
+// A TCP server that plays a river gauging cableway. README.md lists its commands.
+import cli
+import net
+import tasks
+import server/listener
+import ./river { River }
+import ./state { Shared }
+import ./talk
+
+const first_level = 5_000
+
+type WidthInMeters = Int where 10 <= it <= 1_000
+
+// Plays a gauging cableway above a made-up river.
+data Options is cli.Cli {
+  listen: net.Address,        // where callers connect
+  seed: Int = 1,              // picks the shape of the riverbed
+  width: WidthInMeters = 60,  // the river's width, in meters
+}
+
+// The exit code is 2 for a bad option, and 1 for any other failure.
+fn main() {
+  Options { listen: address, seed, width } = cli.read<Options>("cableway")
+  with Shared = state.new(River(seed, width * 1_000, first_level)) {
+    has_listened = listener.serve(
+      address.host,
+      address.port,
+      talk.options,
+      port => Console.line("listening on {address.line_with_port(port)}"),
+      connection => talk.handle_connection(edit connection),
+      talk.send_goodbye,
+    )
+    if not has_listened { tasks.quit(1) }
+  }
+}

@@ -1,0 +1,20 @@
+// Every quantity is a whole number of thousandths: lengths in mm, speeds in mm/s and flows in
+// liters a second. Callers see them as m, m/s and m³/s, with three decimal places.
+
+// The distance between the banks.
+pub type Width = Int where 10_000 <= it <= 1_000_000
+
+// A distance from the left bank.
+pub type Position = Int where 0 <= it <= 1_000_000
+
+// The height of the water above the lowest point of the bed.
+pub type Level = Int where 4_000 <= it <= 10_000
+
+pub type Depth = Int where 0 <= it <= 20_000
+
+type Thousandths = Decimal(3)
+
+pub fn decimal(thousandths: Int) -> Text { Thousandths.units(thousandths).text() }
+
+expect decimal(60_000) == "60.000"
+expect decimal(7) == "0.007"
