@@ -3,6 +3,7 @@ import cli
 import net
 import tasks
 import server/listener
+import ./clock
 import ./river { River }
 import ./state { Shared }
 import ./talk
@@ -16,11 +17,12 @@ data Options is cli.Cli {
   listen: net.Address,        // where callers connect
   seed: Int = 1,              // picks the shape of the riverbed
   width: WidthInMeters = 60,  // the river's width, in meters
+  pace: clock.Pace = 60,      // how many simulated seconds pass in a real one
 }
 
 // The exit code is 2 for a bad option, and 1 for any other failure.
 fn main() {
-  Options { listen: address, seed, width } = cli.read<Options>("cableway")
+  Options { listen: address, seed, width, pace } = cli.read<Options>("cableway")
   with Shared = state.new(River(seed, width * 1_000, first_level)) {
     has_listened = listener.serve(
       address.host,
@@ -29,6 +31,7 @@ fn main() {
       port => Console.line("listening on {address.line_with_port(port)}"),
       connection => talk.handle_connection(edit connection),
       talk.send_goodbye,
+      background: () => clock.run(pace),
     )
     if not has_listened { tasks.quit(1) }
   }

@@ -1,5 +1,5 @@
 // These tests run the real main on a simulated network and clock.
-import server/scenarios { checkpoint, send_sigterm, write_bytes }
+import server/scenarios { checkpoint, send_sigterm, wait, write_bytes }
 
 fn with_server(scenario: fn()) {
   scenarios.run(main, settings: ["--listen", "127.0.0.1:8090"], scenario)
@@ -10,9 +10,38 @@ fn send(connection: Str, text: Str) -> Text {
   write_bytes(connection, text, 1s).bytes().utf8_lossy()
 }
 
+// Returns the number after the first `name=` in a reply.
+fn number(reply: Str, name: Str) -> F64 {
+  value = reply.words().filter_map(word => word.strip_prefix("{name}=")).first()
+    else panic("no {name} in {reply}")
+  value.to_float() else panic("{name} isn't a number in {reply}")
+}
+
 test "TRUTH gives the river's real flow" with scenarios {
   with_server(() => {
     expect send("a", "TRUTH\r\n") == "OK level=5.000 flow=226.263\n"
+  })
+}
+
+test "a minute passes each second, and every caller sees the flood" with scenarios {
+  with_server(() => {
+    expect send("a", "RIVER 8 600\n") == "OK\n"
+    wait(5s)
+    halfway = send("b", "STATUS\n")
+    expect 300.0 <= number(halfway, "time") <= 315.0
+    expect 6.5 <= number(halfway, "level") <= 6.6
+
+    wait(5s)
+    expect number(send("b", "STATUS\n"), "level") == 8.0
+    expect send("a", "river 5 0\ntruth\n") == "OK\nOK level=5.000 flow=226.263\n"
+  })
+}
+
+test "the clock keeps its pace, however slow or fast" with scenarios {
+  pace = each(1, 77, 3_600)
+  scenarios.run(main, settings: ["--listen", "127.0.0.1:8090", "--pace", "{pace}"], () => {
+    wait(10s)
+    expect 10.0 <= number(send("a", "STATUS\n"), "time") / F64(pace) <= 10.2
   })
 }
 

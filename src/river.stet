@@ -1,6 +1,6 @@
 // The made-up river: a bed between two upright banks, and the water that runs over it.
 import random
-import ./units { Depth, Level, Position, Width }
+import ./units { Depth, Level, Position, Seconds, Width }
 
 // The bed is made of this many straight pieces, all equally wide.
 const bed_segments = 100
@@ -10,8 +10,15 @@ const highest_bed = 3_600
 
 type BedHeight = Int where 0 <= it <= highest_bed
 
-pub type River { pub readonly width: Width, pub readonly level: Level, bed: List<BedHeight> }
-  where bed.size == bed_segments + 1
+// A steady rise or fall that's under way.
+type Ramp { from: Level, to: Level, elapsed: Seconds, duration: Seconds } where elapsed < duration
+
+pub type River {
+  pub readonly width: Width,
+  pub readonly level: Level,
+  bed: List<BedHeight>,
+  ramp: Ramp? = none,
+} where bed.size == bed_segments + 1
 
 // The same seed always gives the same bed.
 pub fn River.new(seed: Int, width: Width, level: Level) -> River {
@@ -41,6 +48,24 @@ fn make_bed(seed: Int) -> List<BedHeight> {
 }
 
 fn bell(x: F64, center: F64, spread: F64) -> F64 { (-((x - center) / spread).powi(2)).exp() }
+
+// Sends the water steadily from where it is to `level`, in place of any earlier change.
+pub fn River.head_for(edit self, level: Level, duration: Seconds) {
+  if duration == 0 {
+    @level = level
+    @ramp = none
+  } else {
+    @ramp = Ramp { from: @level, to: level, elapsed: 0, duration }
+  }
+}
+
+// Lets one second pass.
+pub fn River.tick(edit self) {
+  ramp = @ramp else return
+  elapsed = ramp.elapsed + 1
+  @level = ramp.from + (ramp.to - ramp.from) * elapsed / ramp.duration
+  @ramp = if elapsed < ramp.duration { Ramp { ..ramp, elapsed } } else { none }
+}
 
 pub fn River.depth_at(self, position: Position) -> Depth {
   require position <= @width

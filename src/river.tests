@@ -26,3 +26,30 @@ test "a flat channel carries its area times its speed" {
   river = River { width: 10_000, level: 8_000, bed: List.filled(101, 0) }
   expect river.true_flow() == 224_000
 }
+
+test "the water moves steadily to its new level, and stays there" (from: Level, to: Level, n: u8) {
+  duration = Int(n) + 1
+  var river = River(1, 60_000, from)
+  river.head_for(to, duration)
+  for _ in 0..duration {
+    before = river.level
+    river.tick()
+    expect (river.level - before).abs() <= (to - from).abs().ceil_div(duration)
+  }
+
+  expect river.level == to
+  river.tick()
+  expect river.level == to
+}
+
+test "a sudden change replaces one that's under way" {
+  var river = River(1, 60_000, 5_000)
+  river.head_for(9_000, 100)
+  river.tick()
+  expect river.level == 5_040
+
+  river.head_for(4_500, 0)
+  expect river.level == 4_500
+  river.tick()
+  expect river.level == 4_500
+}

@@ -1,9 +1,23 @@
 // The state that all connections share.
 import shared_state { SharedState }
 import ./river { River }
+import ./units { Level, Seconds }
 
 pub shared port Shared = SharedState<State>
 
-pub type State { pub readonly river: River }
+pub type State {
+  pub readonly river: River,
+  pub readonly time: Int = 0,  // simulated seconds since the server started
+}
 
 pub fn new(take river: River) -> SharedState<State> { shared_state.new(State { river }) }
+
+// Lets one second pass.
+pub fn State.tick(edit self) {
+  @time += 1
+  @river.tick()
+}
+
+pub fn State.change_river(edit self, level: Level, duration: Seconds) {
+  @river.head_for(level, duration)
+}

@@ -32,6 +32,15 @@ pub fn handle_connection(edit connection: listener.Connection) {
 
 fn run_command(edit connection: listener.Connection, command: Command) {
   match command {
+    :status => {
+      connection.send(
+        shared_state.read(Shared, state => protocol.status_reply(state.time, state.river))
+      )
+    }
+    :river(level, duration) => {
+      shared_state.change(Shared, (state, _) => state.change_river(level, duration))
+      connection.send("OK\n")
+    }
     :truth => connection.send(shared_state.read(Shared, state => protocol.truth_reply(state.river)))
   }
 }

@@ -12,9 +12,17 @@ pub type Level = Int where 4_000 <= it <= 10_000
 
 pub type Depth = Int where 0 <= it <= 20_000
 
+// A span of simulated time, up to a week.
+pub type Seconds = Int where 0 <= it <= 604_800
+
 type Thousandths = Decimal(3)
 
 pub fn decimal(thousandths: Int) -> Text { Thousandths.units(thousandths).text() }
 
+pub fn parse_decimal(text: Str) -> Int? { (try Thousandths.read(text)).units }
+
+expect parse_decimal("12.5") == 12_500
+expect parse_decimal("12.0005") is none
+expect parse_decimal("99999999999999999999") is none
 expect decimal(60_000) == "60.000"
 expect decimal(7) == "0.007"
