@@ -23,6 +23,15 @@ test "TRUTH gives the river's real flow" with scenarios {
   })
 }
 
+test "the trolley starts at the left bank with the meter up" with scenarios {
+  with_server(() => {
+    status = send("a", "STATUS\n")
+    expect status.ends_with(
+      " width=60.000 level=5.000 position=0.000 line=0.000 angle=0.000 meter=dry\n"
+    )
+  })
+}
+
 test "a minute passes each second, and every caller sees the flood" with scenarios {
   with_server(() => {
     expect send("a", "RIVER 8 600\n") == "OK\n"

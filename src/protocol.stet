@@ -1,4 +1,5 @@
 // The words on the wire. README.md describes them for callers.
+import ./cableway { Cableway }
 import ./river { River }
 import ./units { Level, Seconds, decimal, parse_decimal }
 
@@ -37,8 +38,11 @@ pub fn parse_error_reply(error: ParseError) -> Text {
   }
 }
 
-pub fn status_reply(time: Int, river: River) -> Text {
-  "OK time={time} width={decimal(river.width)} level={decimal(river.level)}\n"
+pub fn status_reply(time: Int, cableway: Cableway) -> Text {
+  readings = cableway.readings()
+  "OK time={time} width={decimal(cableway.river.width)} level={decimal(readings.level)}"
+    + " position={decimal(readings.position)} line={decimal(readings.line)}"
+    + " angle={decimal(readings.angle)} meter={if readings.speed is none { "dry" } else { "wet" }}\n"
 }
 
 pub fn truth_reply(river: River) -> Text {

@@ -34,14 +34,16 @@ fn run_command(edit connection: listener.Connection, command: Command) {
   match command {
     :status => {
       connection.send(
-        shared_state.read(Shared, state => protocol.status_reply(state.time, state.river))
+        shared_state.read(Shared, state => protocol.status_reply(state.time, state.cableway))
       )
     }
     :river(level, duration) => {
       shared_state.change(Shared, (state, _) => state.change_river(level, duration))
       connection.send("OK\n")
     }
-    :truth => connection.send(shared_state.read(Shared, state => protocol.truth_reply(state.river)))
+    :truth => connection.send(
+      shared_state.read(Shared, state => protocol.truth_reply(state.cableway.river))
+    )
   }
 }
 

@@ -12,6 +12,14 @@ pub type Level = Int where 4_000 <= it <= 10_000
 
 pub type Depth = Int where 0 <= it <= 20_000
 
+// The length of line that the winch has let out.
+pub type Line = Int where 0 <= it <= 20_000
+
+// The line's angle from the vertical, in thousandths of a degree.
+pub type Angle = Int where 0 <= it <= 90_000
+
+pub type Speed = Int where 0 <= it <= 10_000
+
 // A span of simulated time, up to a week.
 pub type Seconds = Int where 0 <= it <= 604_800
 

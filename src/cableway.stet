@@ -1,0 +1,92 @@
+// The trolley, winch and meter, and the river under them. Only this module can move them.
+import ./drag { Vertical }
+import ./river { River }
+import ./units { Angle, Level, Line, Position, Seconds, Speed }
+
+// The cable's height, on the same scale as the river's level.
+pub const cable_height = 12_000
+
+const trolley_speed = 1_000
+const winch_speed = 500
+
+// The trolley travels only with the meter this far above the water.
+const least_clearance = 500
+
+// The winch lifts further than it must, so that a rising river doesn't stop the trolley each
+// second.
+const lifted_clearance = 1_000
+
+// What the machine is told to do for one second.
+pub type Motion = lift | wind(to: Line) | travel(to: Position)
+
+// What the instruments show. `speed` is none while the meter is out of the water.
+pub data Readings {
+  level: Level,
+  position: Position,
+  line: Line,
+  angle: Angle,
+  speed: Speed?,
+  touches_bed: Bool,  // the weight is on the bed, with no slack in the line
+}
+
+pub type Cableway {
+  pub readonly river: River,
+  pub readonly position: Position = 0,
+  pub readonly line: Line = 0,
+} where position <= river.width
+  // The trolley never travels with the meter underwater, whatever it's told and the river does.
+  claim every method {
+    if @position != old @position { is_dry(old self) and is_dry(self) and @line == old @line }
+  }
+
+// In the air the line hangs straight down.
+spec fn is_dry(cableway: Cableway) -> Bool { cable_height - cableway.line > cableway.river.level }
+
+// The trolley starts at the left bank, with the meter wound all the way up.
+pub fn Cableway.new(take river: River) -> Cableway { Cableway { river } }
+
+pub fn Cableway.change_river(edit self, level: Level, duration: Seconds) {
+  @river.head_for(level, duration)
+}
+
+// Lets one second pass. If it's told to travel while the meter is too low, it lifts the meter
+// instead.
+pub fn Cableway.tick(edit self, motion: Motion) {
+  require if motion is :travel(to) { to <= @river.width }
+
+  level_before = @river.level
+  @river.tick()
+  air = cable_height - max(level_before, @river.level)
+  match motion {
+    :travel(to) if @line <= air - least_clearance =>
+      @position = toward(@position, to, trolley_speed)
+    :travel(_) | :lift => @line = toward(@line, min(@line, air - lifted_clearance), winch_speed)
+    :wind(to) => @line = toward(@line, min(to, @line_to_bed()), winch_speed)
+  }
+}
+
+fn toward(from: Position, to: Position, step: Position) -> Position {
+  if from < to { min(from + step, to) } else { max(from - step, to) }
+}
+
+fn Cableway.vertical(self) -> Vertical {
+  Vertical { air: cable_height - @river.level, depth: @river.depth_at(@position) }
+}
+
+fn Cableway.line_to_bed(self) -> Line {
+  vertical = @vertical()
+  vertical.line_for(vertical.depth)
+}
+
+pub fn Cableway.readings(self) -> Readings {
+  vertical = @vertical()
+  sunk = vertical.sunk_with(@line)
+  Readings {
+    level: @river.level,
+    position: @position,
+    line: @line,
+    angle: vertical.angle(sunk),
+    speed: if @line >= vertical.air { vertical.speed(sunk) } else { none },
+    touches_bed: @line == @line_to_bed(),
+  }
+}
