@@ -1,0 +1,55 @@
+// Takes one sounding: travels to the place, finds the bed, and then times the current.
+import ./cableway { Motion, Readings }
+import ./correction { meter_depth }
+import ./units { Angle, Depth, Level, Line, Position, Speed }
+
+const seconds_at_each_setting = 40
+
+// A second counts only if the meter is this close to the depth that it's set to.
+const setting_tolerance = 20
+
+const all_the_line = 20_000
+
+// What was read as the weight touched the bed, and the depth after correcting for drag.
+pub data Bottom { level: Level, line: Line, angle: Angle, depth: Depth }
+
+// `speed` is the average from the surface to the bed.
+pub data Sounding { position: Position, bottom: Bottom, speed: Speed }
+
+// A sounding that's under way.
+pub type Sounder {
+  pub readonly position: Position,
+  bottom: Bottom? = none,
+  speeds: List<Speed> = [],
+}
+
+pub type Step = move(Motion) | done(Sounding)
+
+pub fn Sounder.new(position: Position) -> Sounder { Sounder { position } }
+
+// Where the meter is held to find the average speed, in tenths of the depth below the surface.
+fn settings(depth: Depth) -> List<Int> {
+  if depth < 750 { [6] } else { [8, 2] }
+}
+
+// Decides what to do in the next second.
+pub fn Sounder.advance(edit self, readings: Readings) -> Step {
+  if readings.position != @position { return :move(:travel(@position)) }
+
+  if @bottom is none and readings.touches_bed {
+    depth = Depth.of(meter_depth(readings)) else panic("the bed is under water")
+    @bottom = Bottom { level: readings.level, line: readings.line, angle: readings.angle, depth }
+  }
+
+  bottom = @bottom else return :move(:wind(all_the_line))
+  tenths = settings(bottom.depth).get(@speeds.size / seconds_at_each_setting) else {
+    speed = (@speeds.sum() + @speeds.size / 2) / @speeds.size
+    return :done(Sounding { position: @position, bottom, speed })
+  }
+
+  // The drag changes as the meter moves, and the river may too, so the line is trimmed each second.
+  depth_now = bottom.depth + readings.level - bottom.level
+  shortfall = depth_now * tenths / 10 - meter_depth(readings)
+  if shortfall.abs() <= setting_tolerance and readings.speed is some(speed) { @speeds.push(speed) }
+  :move(:wind(readings.line + shortfall))
+}

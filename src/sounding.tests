@@ -1,0 +1,64 @@
+import ./cableway { Cableway }
+import ./river { River, mean_speed }
+
+fn sound(edit cableway: Cableway, position: Position, disturb: fn(edit Cableway, Int)) -> Sounding {
+  var sounder = Sounder(position)
+  for second in 0..2_000 {
+    disturb(edit cableway, second)
+    match sounder.advance(cableway.readings()) {
+      :move(motion) => cableway.tick(motion)
+      :done(sounding) => return sounding
+    }
+  }
+
+  panic("the sounding never ended")
+}
+
+test "in a steady river it finds the depth within 1 mm, and the speed within 1%" (
+  seed: Int,
+  level: Level,
+  position: Position,
+) {
+  var cableway = Cableway(River(seed, 60_000, level))
+  sounding = sound(edit cableway, position % 60_001, (_, _) => {})
+
+  depth = cableway.river.depth_at(sounding.position)
+  expect sounding.position == position % 60_001
+  expect (sounding.bottom.depth - depth).abs() <= 1
+  expect (F64(sounding.speed) / 1000.0 / mean_speed(depth) - 1.0).abs() <= 0.01
+}
+
+test "shallow water is timed once, and deep water twice" {
+  (level, expected) = each((4_000, 40), (5_000, 80))
+  var cableway = Cableway(River(1, 60_000, level)), sounder = Sounder(0)
+  while sounder.advance(cableway.readings()) is :move(motion) { cableway.tick(motion) }
+  expect sounder.speeds.size == expected
+}
+
+test "it ends, with the right bed, however the river jumps meanwhile" (
+  first: Level,
+  position: u16,
+  changes: List<(u8, Level, u8)>,
+) {
+  var cableway = Cableway(River(1, 70_000, first))
+  sounding = sound(edit cableway, position, (edit disturbed, second) => {
+    for (at, level, duration) in changes {
+      if at == second { disturbed.change_river(level, duration) }
+    }
+  })
+
+  real_bed = cableway.river.level - cableway.river.depth_at(position)
+  expect (sounding.bottom.level - sounding.bottom.depth - real_bed).abs() <= 1
+}
+
+test "the greatest jump, at any second of a sounding, doesn't stall it" {
+  (from, to) = each((4_000, 10_000), (10_000, 4_000))
+  position = each(0, 27_000)
+  at = each(0..150)
+  var cableway = Cableway(River(1, 60_000, from))
+  sounding = sound(edit cableway, position, (edit disturbed, second) => {
+    if second == at { disturbed.change_river(to, 0) }
+  })
+
+  expect sounding.speed > 0
+}
