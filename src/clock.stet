@@ -21,8 +21,8 @@ pub fn run(pace: Pace) {
     owed %= beats_per_second
     if seconds == 0 { continue }
 
-    shared_state.change(Shared, (state, _) => {
-      for _ in 0..seconds { state.tick() }
+    shared_state.change(Shared, (state, tx) => {
+      for _ in 0..seconds { state.tick(edit tx) }
     })
   }
 }

@@ -1,5 +1,6 @@
 // These tests run the real main on a simulated network and clock.
-import server/scenarios { checkpoint, send_sigterm, wait, write_bytes }
+import tasks
+import server/scenarios { checkpoint, send_sigterm, wait, write_bytes, write_bytes_until }
 
 fn with_server(scenario: fn()) {
   scenarios.run(main, settings: ["--listen", "127.0.0.1:8090"], scenario)
@@ -8,6 +9,17 @@ fn with_server(scenario: fn()) {
 // Sends text on the named connection, which stays open, and returns what arrives within a second.
 fn send(connection: Str, text: Str) -> Text {
   write_bytes(connection, text, 1s).bytes().utf8_lossy()
+}
+
+// Like `send`, but reads on until a reply's last line, which starts with OK or ERR.
+fn ask(connection: Str, text: Str) -> Text {
+  reply = write_bytes_until(connection, text, 10m, so_far => {
+    received = so_far.bytes().utf8_lossy()
+    last = received.lines().last() else ""
+    received.ends_with("\n") and (last.starts_with("OK") or last.starts_with("ERR"))
+  })
+
+  reply.bytes().utf8_lossy()
 }
 
 // Returns the number after the first `name=` in a reply.
@@ -51,6 +63,58 @@ test "the clock keeps its pace, however slow or fast" with scenarios {
   scenarios.run(main, settings: ["--listen", "127.0.0.1:8090", "--pace", "{pace}"], () => {
     wait(10s)
     expect 10.0 <= number(send("a", "STATUS\n"), "time") / F64(pace) <= 10.2
+  })
+}
+
+test "SOUND measures one place, anywhere from bank to bank" with scenarios {
+  with_server(() => {
+    expect ask("a", "SOUND 27.5\n")
+      == "OK position=27.500 depth=2.901 speed=1.436 level=5.000 line=9.904 angle=1.600\n"
+    expect number(ask("a", "SOUND 60\n"), "position") == 60.0
+    expect number(ask("a", "SOUND 0\n"), "position") == 0.0
+    expect ask("a", "SOUND 60.001\n") == "ERR bad-argument usage: SOUND 0..WIDTH\n"
+  })
+}
+
+test "commands that are sent together are answered in order" with scenarios {
+  with_server(() => {
+    _ = send("a", "SOUND 10\nSOUND 20\nSTATUS\n")
+    wait(10s)
+    expect send("a", "").lines().map(line => number(line, "position")) == [10.0, 20.0, 20.0]
+  })
+}
+
+test "of callers that order at once, one gets its own sounding and the rest hear busy"
+    with scenarios {
+  with_server(() => {
+    replies = simulate(only: [], () => tasks.map_index(3, i => ask("caller-{i}", "SOUND {i}\n")))
+    expect replies.count(reply => reply == "ERR busy\n") == 2
+    expect any i in 0..3 { replies[i].starts_with("OK position={i}.000 ") }
+  })
+}
+
+test "another caller can watch an order and stop it" with scenarios {
+  with_server(() => {
+    expect send("a", "SOUND 20\n") == ""
+    during = send("b", "STATUS\n")
+    expect during.contains("machine=busy") and during.contains("meter=wet")
+
+    expect send("b", "STOP\n") == "OK\n"
+    expect send("a", "") == "ERR stopped\n"
+    wait(1s)
+    after = send("b", "STATUS\n")
+    expect after.contains("machine=idle") and after.contains("meter=dry")
+    expect send("b", "STOP\n") == "OK\n"
+  })
+}
+
+test "a shutdown ends the order that's under way" with scenarios {
+  with_server(() => {
+    expect send("a", "SOUND 60\n") == ""
+    since = checkpoint()
+    send_sigterm()
+    expect send("a", "") == "ERR shutdown\n"
+    expect since.exit_codes() == [0]
   })
 }
 

@@ -1,14 +1,17 @@
 // The words on the wire. README.md describes them for callers.
-import ./cableway { Cableway }
 import ./river { River }
-import ./units { Level, Seconds, decimal, parse_decimal }
+import ./sounding { Sounding }
+import ./state { News, Order, Refusal, State }
+import ./units { Level, Position, Seconds, decimal, parse_decimal }
 
-pub type Command = status | truth | river(level: Level, duration: Seconds)
+pub type Command = status | truth | river(level: Level, duration: Seconds) | order(Order) | stop
 
 table Verb | usage: Str {
   status   | "STATUS"
   truth    | "TRUTH"
   river    | "RIVER 4..10 0..604800"
+  sound    | "SOUND 0..WIDTH"
+  stop     | "STOP"
 }
 
 pub type ParseError = unknown_command | bad_argument(usage: Text)
@@ -24,6 +27,11 @@ fn parse_arguments(verb: Verb, arguments: [Str]) -> Command? {
   match verb {
     :status => if arguments.is_empty() { :status } else { none }
     :truth => if arguments.is_empty() { :truth } else { none }
+    :stop => if arguments.is_empty() { :stop } else { none }
+    :sound => {
+      [position] = arguments else return none
+      :order(:sound(try Position.of(try parse_decimal(position))))
+    }
     :river => {
       [level, duration] = arguments else return none
       :river(try Level.of(try parse_decimal(level)), try Seconds.of(try duration.to_int()))
@@ -38,11 +46,34 @@ pub fn parse_error_reply(error: ParseError) -> Text {
   }
 }
 
-pub fn status_reply(time: Int, cableway: Cableway) -> Text {
-  readings = cableway.readings()
-  "OK time={time} width={decimal(cableway.river.width)} level={decimal(readings.level)}"
-    + " position={decimal(readings.position)} line={decimal(readings.line)}"
-    + " angle={decimal(readings.angle)} meter={if readings.speed is none { "dry" } else { "wet" }}\n"
+pub fn refusal_reply(refusal: Refusal) -> Text {
+  match refusal {
+    :busy => "ERR busy\n"
+    :beyond_far_bank => parse_error_reply(:bad_argument(Verb.sound.usage))
+  }
+}
+
+pub fn news_reply(news: News) -> Text {
+  match news {
+    :sounded(sounding) => "OK {sounding_fields(sounding)}\n"
+    :stopped => "ERR stopped\n"
+  }
+}
+
+fn sounding_fields(sounding: Sounding) -> Text {
+  bottom = sounding.bottom
+  "position={decimal(sounding.position)} depth={decimal(bottom.depth)}"
+    + " speed={decimal(sounding.speed)} level={decimal(bottom.level)}"
+    + " line={decimal(bottom.line)} angle={decimal(bottom.angle)}"
+}
+
+pub fn status_reply(state: State) -> Text {
+  readings = state.cableway.readings()
+  machine = if state.is_busy() { "busy" } else { "idle" }
+  meter = if readings.speed is none { "dry" } else { "wet" }
+  "OK time={state.time} machine={machine} width={decimal(state.cableway.river.width)}"
+    + " level={decimal(readings.level)} position={decimal(readings.position)}"
+    + " line={decimal(readings.line)} angle={decimal(readings.angle)} meter={meter}\n"
 }
 
 pub fn truth_reply(river: River) -> Text {

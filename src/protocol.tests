@@ -6,6 +6,10 @@ test "numbers are read exactly, up to the ends of their ranges" {
 test "a command with bad arguments is refused" {
   line = each(
     "STATUS now",
+    "STOP it",
+    "SOUND",
+    "SOUND -0.001",
+    "SOUND 1.0001",
     "RIVER 5",
     "RIVER 3.999 0",
     "RIVER 10.001 0",

@@ -1,26 +1,111 @@
-// The state that all connections share.
-import shared_state { SharedState }
-import ./cableway { Cableway }
+// The state that all connections share: one cableway, the order that it's working on, and the news
+// that each caller has yet to be sent.
+import shared_state { SharedState, Table, Tx, Visitor }
+import tasks
+import ./cableway { Cableway, Motion }
 import ./river { River }
-import ./units { Level, Seconds }
+import ./sounding { Sounder, Sounding }
+import ./units { Level, Position, Seconds }
+
+const news_added = tasks.Notify.new()
 
 pub shared port Shared = SharedState<State>
+
+pub type OrderId = Int
+pub type Order = sound(Position)
+pub type Refusal = busy | beyond_far_bank
+pub type News = sounded(Sounding) | stopped
+
+type Work = sounding(Sounder)
+type Job { order: OrderId, work: Work }
 
 pub type State {
   pub readonly cableway: Cableway,
   pub readonly time: Int = 0,  // simulated seconds since the server started
+  job: Job? = none,
+  last_order: OrderId = 0,
+
+  // News outlives its job, so a caller that reads slowly doesn't hold up the machine.
+  news: Table<OrderId, List<News>> = Table(),
 }
+
+fn State.visit_tables(edit self, edit visitor: Visitor) { @news.visit(edit visitor) }
 
 pub fn new(take river: River) -> SharedState<State> {
-  shared_state.new(State { cableway: Cableway(river) })
+  shared_state.new(State { cableway: Cableway(river) }, State.visit_tables)
 }
 
-// Lets one second pass.
-pub fn State.tick(edit self) {
-  @time += 1
-  @cableway.tick(:lift)
-}
+pub fn State.is_busy(self) -> Bool { @job is not none }
 
 pub fn State.change_river(edit self, level: Level, duration: Seconds) {
   @cableway.change_river(level, duration)
+}
+
+// Starts work on an order. The caller has to `withdraw` it in the end, however it went.
+pub fn State.place(edit self, order: Order) -> OrderId fails Refusal {
+  // An order never displaces another, and an idle machine is never called busy.
+  claim if old @job is not none { fails and identical(@job, old @job) }
+  claim if old @job is none { never fails :busy }
+
+  work: Work = match order {
+    :sound(position) if position > @cableway.river.width => fail Refusal.beyond_far_bank
+    :sound(position) => :sounding(Sounder(position))
+  }
+
+  if @is_busy() { fail Refusal.busy }
+  @last_order += 1
+  @job = Job { order: @last_order, work }
+  @news.put(@last_order, [])
+  @last_order
+}
+
+// Forgets an order, and gives it up if it's unfinished. It's safe to repeat.
+pub fn State.withdraw(edit self, order: OrderId) {
+  // A caller that leaves doesn't end someone else's order.
+  claim if old @job is some(job) and job.order != order { identical(@job, old @job) }
+
+  if @job?.order == order { @job = none }
+  @news.remove(order)
+}
+
+// Ends the order that's under way, if there is one.
+pub fn State.stop(edit self, edit tx: Tx) { @finish(edit tx, :stopped) }
+
+// Lets one second pass. With nothing to do, the machine keeps the meter clear of the water.
+pub fn State.tick(edit self, edit tx: Tx) {
+  motion = @advance_job(edit tx) else :lift
+  @cableway.tick(motion)
+  @time += 1
+}
+
+fn State.advance_job(edit self, edit tx: Tx) -> Motion? {
+  edit job = @job else return none
+  readings = @cableway.readings()
+  match edit job.work {
+    :sounding(sounder) => match sounder.advance(readings) {
+      :move(motion) => return motion
+      :done(sounding) => @finish(edit tx, :sounded(sounding))
+    }
+  }
+
+  none
+}
+
+fn State.finish(edit self, edit tx: Tx, take news: News) {
+  @tell(edit tx, news)
+  @job = none
+}
+
+fn State.tell(edit self, edit tx: Tx, take news: News) {
+  order = @job?.order else return
+  @news.at_to_edit(order).push(news)
+  tx.wake_all(news_for(order))
+}
+
+pub fn news_for(order: OrderId) -> tasks.Notify { news_added.derive(order) }
+
+pub fn State.has_news(self, order: OrderId) -> Bool { not @news.at(order).is_empty() }
+
+pub fn State.take_news(edit self, order: OrderId) -> List<News> {
+  replace(edit @news.at_to_edit(order), [])
 }

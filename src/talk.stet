@@ -4,7 +4,7 @@ import shared_state
 import tasks
 import server/listener
 import ./protocol { Command }
-import ./state { Shared }
+import ./state { Order, OrderId, Shared, news_for }
 
 const max_line_size = 256
 
@@ -32,18 +32,51 @@ pub fn handle_connection(edit connection: listener.Connection) {
 
 fn run_command(edit connection: listener.Connection, command: Command) {
   match command {
-    :status => {
-      connection.send(
-        shared_state.read(Shared, state => protocol.status_reply(state.time, state.cableway))
-      )
+    :status => connection.send(shared_state.read(Shared, protocol.status_reply))
+    :truth => {
+      river = shared_state.read(Shared, state => state.cableway.river)
+      connection.send(protocol.truth_reply(river))
     }
     :river(level, duration) => {
       shared_state.change(Shared, (state, _) => state.change_river(level, duration))
       connection.send("OK\n")
     }
-    :truth => connection.send(
-      shared_state.read(Shared, state => protocol.truth_reply(state.cableway.river))
+    :stop => {
+      shared_state.change(Shared, (state, tx) => state.stop(edit tx))
+      connection.send("OK\n")
+    }
+    :order(order) => run_order(edit connection, order)
+  }
+}
+
+// However the connection ends, this is dropped, and the machine isn't left working for nobody.
+unique type Placed { order: OrderId } cleanup withdraw(order)
+
+fn withdraw(order: OrderId) {
+  shared_state.change(Shared, (state, _) => state.withdraw(order))
+}
+
+fn run_order(edit connection: listener.Connection, order: Order) {
+  id = shared_state.change(Shared, (state, _) => state.place(order)) catch refusal {
+    return connection.send(protocol.refusal_reply(refusal))
+  }
+
+  _placed = Placed { order: id }
+  loop {
+    // A shutdown doesn't end this wait, so it's short. A caller that has closed its sending side
+    // may still be reading, so that doesn't end the order.
+    connection.flush()
+    _ = connection.wait_for(
+      news_for(id),
+      500ms,
+      () => shared_state.read(Shared, state => state.has_news(id)),
     )
+
+    if shared_state.change(Shared, (state, _) => state.take_news(id)) is [news] {
+      return connection.send(protocol.news_reply(news))
+    }
+
+    if listener.is_stopping() { return connection.send("ERR shutdown\n") }
   }
 }
 
