@@ -20,6 +20,9 @@ pub type Angle = Int where 0 <= it <= 90_000
 
 pub type Speed = Int where 0 <= it <= 10_000
 
+// The most is the greatest width, depth and speed multiplied together.
+pub type Flow = Int where 0 <= it <= 200_000_000
+
 // A span of simulated time, up to a week.
 pub type Seconds = Int where 0 <= it <= 604_800
 

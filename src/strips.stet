@@ -1,0 +1,45 @@
+// Divides the river into strips, one for each sounding, by the midsection method.
+import ./sounding { Sounding }
+import ./units { Flow, Position, Width }
+
+// The water between two distances from the left bank, all taken to be like its sounding.
+pub data Strip { from: Position, to: Position, sounding: Sounding, flow: Flow }
+
+// The strips run from one bank to the other, and each begins just where the last one ended.
+pub spec fn covers(strips: [Strip], width: Int) -> Bool {
+  strips.size > 0
+    and strips[0].from == 0
+    and strips[strips.size - 1].to == width
+    and every i in 1..strips.size { strips[i].from == strips[i - 1].to }
+    and every strip in strips { strip.from < strip.sounding.position <= strip.to }
+}
+
+// The soundings are between the banks, in order, and no two are in the same place.
+pub fn are_in_order(soundings: [Sounding], width: Width) -> Bool {
+  soundings.all(sounding => 0 < sounding.position < width)
+    and every i in 1..soundings.size { soundings[i - 1].position < soundings[i].position }
+}
+
+// Neighboring strips meet halfway between their soundings, and the outer two reach the banks.
+pub fn divide(soundings: [Sounding], width: Width) -> List<Strip> {
+  require soundings.size > 0 and are_in_order(soundings, width)
+  claim covers(result, width)
+  claim result.size == soundings.size
+  claim every i, strip in result { strip.sounding == soundings[i] }
+
+  // A strip's flow is its width times its depth times its speed, to the nearest liter a second.
+  claim every strip in result {
+    exact = (strip.to - strip.from) * strip.sounding.bottom.depth * strip.sounding.speed
+    -500_000 <= strip.flow * 1_000_000 - exact <= 500_000
+  }
+
+  List.filled_by(soundings.size, i => {
+    from = if i == 0 { 0 } else { halfway(soundings[i - 1], soundings[i]) }
+    to = if i == soundings.size - 1 { width } else { halfway(soundings[i], soundings[i + 1]) }
+    sounding = soundings[i]
+    flow = ((to - from) * sounding.bottom.depth * sounding.speed + 500_000) / 1_000_000
+    Strip { from, to, sounding, flow }
+  })
+}
+
+fn halfway(left: Sounding, right: Sounding) -> Position { (left.position + right.position) / 2 }
