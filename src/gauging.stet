@@ -1,0 +1,59 @@
+// The result of a crossing: its strips, their total flow, and whether it can be trusted.
+import ./rise { Rise }
+import ./sounding { Sounding }
+import ./strips { Strip, covers, divide }
+import ./units { Width }
+
+// Shares are in thousandths of a percent.
+const whole = 100_000
+
+pub type ShareLimit = Int where 1_000 <= it <= whole
+pub type RiseLimit = Int where 0 <= it <= 6_000
+
+// The most that one strip may carry, and that the river may rise. Reaching a limit is allowed.
+pub data Limits { share: ShareLimit = 10_000, rise: RiseLimit = 150 }
+
+pub type Doubt = rise | share
+
+pub type Gauging {
+  pub readonly width: Width,
+  pub readonly limits: Limits,
+  pub readonly rise: Rise,
+  pub readonly strips: List<Strip>,
+  pub readonly flow: Int,
+}
+  claim covers(@strips, @width)
+  claim @flow == @strips.sum(strip => strip.flow)
+
+pub fn Gauging.new(
+  soundings: [Sounding],
+  width: Width,
+  take rise: Rise,
+  limits: Limits,
+) -> Gauging {
+  claim result.width == width and result.limits == limits and identical(result.rise, rise)
+  claim result.strips.size == soundings.size
+
+  strips = divide(soundings, width)
+  flow = strips.sum(strip => strip.flow)
+  Gauging { width, limits, rise, strips, flow }
+}
+
+// It's rounded up, so the share that a caller sees is over the limit just when the exact one is.
+pub fn Gauging.share(self, strip: Strip) -> Int {
+  if @flow == 0 { 0 } else { (strip.flow * whole).ceil_div(@flow) }
+}
+
+// The gauging is doubtful unless this is empty.
+pub fn Gauging.doubts(self) -> List<Doubt> {
+  claim result.has(:rise) == (@rise.greatest > @limits.rise)
+  claim result.has(:share) == any strip in @strips { strip.flow * 100_000 > @limits.share * @flow }
+
+  // Nobody is told to trust a crossing that ended with the river too far above where it began.
+  claim if result.is_empty() { @rise.latest - @rise.first <= @limits.rise }
+
+  var doubts = List<Doubt>()
+  if @rise.greatest > @limits.rise { doubts.push(:rise) }
+  if @strips.any(strip => @share(strip) > @limits.share) { doubts.push(:share) }
+  doubts
+}

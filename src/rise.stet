@@ -1,0 +1,36 @@
+// Watches the river for its greatest rise, which may start from a dip, and may have passed by the
+// end.
+import ./units { Level }
+
+pub type Rise {
+  pub readonly first: Level,
+  pub readonly latest: Level,
+  pub readonly greatest: Int,
+  lowest: Level,
+  pub readonly levels: ProofOnly<List<Level>>,  // every level that has been noted, in order
+}
+  claim @levels.size > 0 and @first == @levels[0] and @latest == @levels[@levels.size - 1]
+  claim @levels.has(@lowest) and @levels.all(level => level >= @lowest)
+
+  // The river never rose by more than `greatest`, and at some point it did rise by that much.
+  claim every to in 0..@levels.size {
+    every from in 0..=to { @levels[to] - @levels[from] <= @greatest }
+  }
+  claim any to in 0..@levels.size {
+    any from in 0..=to { @levels[to] - @levels[from] == @greatest }
+  }
+
+pub fn Rise.new(level: Level) -> Rise {
+  claim result.levels == [level]
+
+  Rise { first: level, latest: level, greatest: 0, lowest: level, levels: proof_only([level]) }
+}
+
+pub fn Rise.note(edit self, level: Level) {
+  claim @levels == old @levels + [level]
+
+  @latest = level
+  @lowest = min(@lowest, level)
+  @greatest = max(@greatest, level - @lowest)
+  @levels = proof_only(@levels + [level])
+}
