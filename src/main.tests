@@ -1,6 +1,6 @@
 // These tests run the real main on a simulated network and clock.
 import tasks
-import server/scenarios { checkpoint, send_sigterm, wait, write_bytes, write_bytes_until }
+import server/scenarios { checkpoint, close, send_sigterm, wait, write_bytes, write_bytes_until }
 
 fn with_server(scenario: fn()) {
   scenarios.run(main, settings: ["--listen", "127.0.0.1:8090"], scenario)
@@ -105,6 +105,46 @@ test "another caller can watch an order and stop it" with scenarios {
     after = send("b", "STATUS\n")
     expect after.contains("machine=idle") and after.contains("meter=dry")
     expect send("b", "STOP\n") == "OK\n"
+  })
+}
+
+test "CROSS reports each sounding, then the strips, then the total" with scenarios {
+  with_server(() => {
+    expect ask("a", "CROSS first=2 share=100\n").lines() == [
+      "SOUNDING position=15.000 depth=2.442 speed=1.280 level=5.000 line=9.443 angle=1.071",
+      "SOUNDING position=45.000 depth=2.873 speed=1.426 level=5.000 line=9.876 angle=1.564",
+      "STRIP from=0.000 to=30.000 position=15.000 depth=2.442 speed=1.280 flow=93.773 share=43.278",
+      "STRIP from=30.000 to=60.000 position=45.000 depth=2.873 speed=1.426 flow=122.907 share=56.723",
+      "OK flow=216.680 strips=2 first-level=5.000 last-level=5.000 rise=0.000 verdict=good",
+    ]
+  })
+}
+
+test "a crossing in a flood is doubtful, unless the caller allows that rise" with scenarios {
+  with_server(() => {
+    _ = send("b", "RIVER 5.5 300\n")
+    expect ask("a", "CROSS share=100\n").ends_with(" verdict=doubtful doubts=rise\n")
+    _ = send("b", "RIVER 6 300\n")
+    expect ask("a", "CROSS share=100 rise=0.5\n").ends_with(" verdict=good\n")
+  })
+}
+
+test "another caller's surge is noticed, however brief" with scenarios {
+  with_server(() => {
+    _ = send("a", "CROSS share=100\n")
+    expect send("b", "RIVER 5.151 0\nRIVER 5 0\n") == "OK\nOK\n"
+    expect ask("a", "")
+      .ends_with(" first-level=5.000 last-level=5.000 rise=0.151 verdict=doubtful doubts=rise\n")
+  })
+}
+
+test "a caller that hangs up during a crossing frees the machine" with scenarios {
+  with_server(() => {
+    _ = send("a", "CROSS first=500\n")
+    close("a")
+    wait(10s)
+    status = send("b", "STATUS\n")
+    expect status.contains("machine=idle") and status.contains("meter=dry")
   })
 }
 

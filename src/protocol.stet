@@ -1,4 +1,6 @@
 // The words on the wire. README.md describes them for callers.
+import ./crossing { Plan, SoundingCount }
+import ./gauging { Gauging, RiseLimit, ShareLimit }
 import ./river { River }
 import ./sounding { Sounding }
 import ./state { News, Order, Refusal, State }
@@ -11,6 +13,7 @@ table Verb | usage: Str {
   truth    | "TRUTH"
   river    | "RIVER 4..10 0..604800"
   sound    | "SOUND 0..WIDTH"
+  cross    | "CROSS [first=1..500] [share=1..100] [rise=0..6]"
   stop     | "STOP"
 }
 
@@ -32,11 +35,30 @@ fn parse_arguments(verb: Verb, arguments: [Str]) -> Command? {
       [position] = arguments else return none
       :order(:sound(try Position.of(try parse_decimal(position))))
     }
+    :cross => :order(:cross(try parse_plan(arguments)))
     :river => {
       [level, duration] = arguments else return none
       :river(try Level.of(try parse_decimal(level)), try Seconds.of(try duration.to_int()))
     }
   }
+}
+
+fn parse_plan(arguments: [Str]) -> Plan? {
+  var plan = Plan {}, given = Set<Text>()
+  for argument in arguments {
+    (name, after) = argument.cut('=')
+    value = try after
+    if not given.add(name) { return none }
+
+    match name {
+      "first" => plan.first = try SoundingCount.of(try value.to_int())
+      "share" => plan.limits.share = try ShareLimit.of(try parse_decimal(value))
+      "rise" => plan.limits.rise = try RiseLimit.of(try parse_decimal(value))
+      else => return none
+    }
+  }
+
+  plan
 }
 
 pub fn parse_error_reply(error: ParseError) -> Text {
@@ -55,6 +77,8 @@ pub fn refusal_reply(refusal: Refusal) -> Text {
 
 pub fn news_reply(news: News) -> Text {
   match news {
+    :progress(sounding) => "SOUNDING {sounding_fields(sounding)}\n"
+    :gauged(gauging) => gauging_reply(gauging)
     :sounded(sounding) => "OK {sounding_fields(sounding)}\n"
     :stopped => "ERR stopped\n"
   }
@@ -65,6 +89,26 @@ fn sounding_fields(sounding: Sounding) -> Text {
   "position={decimal(sounding.position)} depth={decimal(bottom.depth)}"
     + " speed={decimal(sounding.speed)} level={decimal(bottom.level)}"
     + " line={decimal(bottom.line)} angle={decimal(bottom.angle)}"
+}
+
+fn gauging_reply(gauging: Gauging) -> Text {
+  var reply = ""
+  for strip in gauging.strips {
+    sounding = strip.sounding
+    reply.add("STRIP from={decimal(strip.from)} to={decimal(strip.to)}")
+    reply.add(" position={decimal(sounding.position)} depth={decimal(sounding.bottom.depth)}")
+    reply.add(" speed={decimal(sounding.speed)} flow={decimal(strip.flow)}")
+    reply.add(" share={decimal(gauging.share(strip))}\n")
+  }
+
+  rise = gauging.rise
+  reply.add("OK flow={decimal(gauging.flow)} strips={gauging.strips.size}")
+  reply.add(" first-level={decimal(rise.first)} last-level={decimal(rise.latest)}")
+  reply.add(" rise={decimal(rise.greatest)}")
+
+  doubts = gauging.doubts().map(doubt => doubt.name)
+  verdict = if doubts.is_empty() { "good" } else { "doubtful doubts={doubts.join(",")}" }
+  reply + " verdict={verdict}\n"
 }
 
 pub fn status_reply(state: State) -> Text {

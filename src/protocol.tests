@@ -1,6 +1,14 @@
+import ./gauging { Limits }
+
 test "numbers are read exactly, up to the ends of their ranges" {
   expect parse("RIVER 4 0") == :river(4_000, 0)
   expect parse("  river  10.000 604800 ") == :river(10_000, 604_800)
+}
+
+test "a crossing's options come in any order" {
+  expect parse("CROSS") == :order(:cross(Plan {}))
+  expect parse("CROSS rise=0.2 first=7 share=2.5")
+    == :order(:cross(Plan { first: 7, limits: Limits { share: 2_500, rise: 200 } }))
 }
 
 test "a command with bad arguments is refused" {
@@ -10,6 +18,13 @@ test "a command with bad arguments is refused" {
     "SOUND",
     "SOUND -0.001",
     "SOUND 1.0001",
+    "CROSS first",
+    "CROSS first=0",
+    "CROSS first=501",
+    "CROSS first=5 first=6",
+    "CROSS share=0.999",
+    "CROSS rise=-1",
+    "CROSS fast=1",
     "RIVER 5",
     "RIVER 3.999 0",
     "RIVER 10.001 0",

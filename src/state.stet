@@ -3,6 +3,8 @@
 import shared_state { SharedState, Table, Tx, Visitor }
 import tasks
 import ./cableway { Cableway, Motion }
+import ./crossing { Crossing, Plan }
+import ./gauging { Gauging }
 import ./river { River }
 import ./sounding { Sounder, Sounding }
 import ./units { Level, Position, Seconds }
@@ -12,11 +14,13 @@ const news_added = tasks.Notify.new()
 pub shared port Shared = SharedState<State>
 
 pub type OrderId = Int
-pub type Order = sound(Position)
+pub type Order = sound(Position) | cross(Plan)
 pub type Refusal = busy | beyond_far_bank
-pub type News = sounded(Sounding) | stopped
 
-type Work = sounding(Sounder)
+// Each order ends with one piece of news, and only `progress` comes before that.
+pub type News = progress(Sounding) | sounded(Sounding) | gauged(Gauging) | stopped
+
+type Work = sounding(Sounder) | crossing(Crossing)
 type Job { order: OrderId, work: Work }
 
 pub type State {
@@ -28,6 +32,10 @@ pub type State {
   // News outlives its job, so a caller that reads slowly doesn't hold up the machine.
   news: Table<OrderId, List<News>> = Table(),
 }
+  // A crossing spans this river, and no change of level gets past it.
+  claim if @job is some(job) and job.work is :crossing(crossing) {
+    crossing.width == @cableway.river.width and crossing.rise.latest == @cableway.river.level
+  }
 
 fn State.visit_tables(edit self, edit visitor: Visitor) { @news.visit(edit visitor) }
 
@@ -39,6 +47,11 @@ pub fn State.is_busy(self) -> Bool { @job is not none }
 
 pub fn State.change_river(edit self, level: Level, duration: Seconds) {
   @cableway.change_river(level, duration)
+  note_level(edit @job, @cableway.river.level)
+}
+
+fn note_level(edit job: Job?, level: Level) {
+  if edit job is some(Job { work: :crossing(crossing), .. }) { crossing.note_level(level) }
 }
 
 // Starts work on an order. The caller has to `withdraw` it in the end, however it went.
@@ -50,6 +63,7 @@ pub fn State.place(edit self, order: Order) -> OrderId fails Refusal {
   work: Work = match order {
     :sound(position) if position > @cableway.river.width => fail Refusal.beyond_far_bank
     :sound(position) => :sounding(Sounder(position))
+    :cross(plan) => :crossing(Crossing(@cableway.river.width, @cableway.river.level, plan))
   }
 
   if @is_busy() { fail Refusal.busy }
@@ -75,6 +89,7 @@ pub fn State.stop(edit self, edit tx: Tx) { @finish(edit tx, :stopped) }
 pub fn State.tick(edit self, edit tx: Tx) {
   motion = @advance_job(edit tx) else :lift
   @cableway.tick(motion)
+  note_level(edit @job, @cableway.river.level)
   @time += 1
 }
 
@@ -85,6 +100,11 @@ fn State.advance_job(edit self, edit tx: Tx) -> Motion? {
     :sounding(sounder) => match sounder.advance(readings) {
       :move(motion) => return motion
       :done(sounding) => @finish(edit tx, :sounded(sounding))
+    }
+    :crossing(crossing) => match crossing.advance(readings) {
+      :move(motion) => return motion
+      :sounded(sounding) => @tell(edit tx, :progress(sounding))
+      :done(gauging) => @finish(edit tx, :gauged(gauging))
     }
   }
 

@@ -72,8 +72,9 @@ fn run_order(edit connection: listener.Connection, order: Order) {
       () => shared_state.read(Shared, state => state.has_news(id)),
     )
 
-    if shared_state.change(Shared, (state, _) => state.take_news(id)) is [news] {
-      return connection.send(protocol.news_reply(news))
+    for news in shared_state.change(Shared, (state, _) => state.take_news(id)) {
+      connection.send(protocol.news_reply(news))
+      if news is not :progress(_) { return }
     }
 
     if listener.is_stopping() { return connection.send("ERR shutdown\n") }
