@@ -6,9 +6,11 @@ import ./sounding { Sounder, Sounding }
 import ./units { Level, Position, Width }
 
 pub type SoundingCount = Int where 1 <= it <= 500
+pub type ExtraCount = Int where 0 <= it <= 500
 
-// The machine takes `first` evenly spaced soundings.
-pub data Plan { first: SoundingCount = 10, limits: Limits = Limits {} }
+// The machine takes `first` evenly spaced soundings, and then up to `extra` more where they're
+// needed.
+pub data Plan { first: SoundingCount = 20, extra: ExtraCount = 30, limits: Limits = Limits {} }
 
 pub type Crossing {
   pub readonly width: Width,
@@ -34,6 +36,13 @@ pub fn Crossing.advance(edit self, readings: Readings) -> Step {
     gauging.width == @width and gauging.limits == @plan.limits and identical(gauging.rise, @rise)
   }
 
+  // It stops with too large a share only if it may add no more, or a strip has no room for one.
+  claim if result is :done(gauging) and gauging.doubts().has(:share) {
+    gauging.strips.size >= @plan.first + @plan.extra or any strip in gauging.strips {
+      strip.flow * 100_000 > @plan.limits.share * gauging.flow and strip.to - strip.from < 3
+    }
+  }
+
   if @sounder is none {
     @sounder = @next_position().map(position => Sounder(position))
   }
@@ -43,7 +52,10 @@ pub fn Crossing.advance(edit self, readings: Readings) -> Step {
     :move(motion) => :move(motion)
     :done(sounding) => {
       @sounder = none
-      @soundings.push(sounding)
+      @soundings.insert(
+        @soundings.partition_point(other => other.position < sounding.position),
+        sounding,
+      )
       :sounded(sounding)
     }
   }
@@ -53,5 +65,6 @@ fn Crossing.gauging(self) -> Gauging { Gauging(@soundings, @width, @rise, @plan.
 
 fn Crossing.next_position(self) -> Position? {
   taken = @soundings.size
-  if taken < @plan.first { @width * (2 * taken + 1) / (2 * @plan.first) } else { none }
+  if taken < @plan.first { return @width * (2 * taken + 1) / (2 * @plan.first) }
+  if taken < @plan.first + @plan.extra { @gauging().place_to_add() } else { none }
 }

@@ -2,7 +2,7 @@
 import ./rise { Rise }
 import ./sounding { Sounding }
 import ./strips { Strip, covers, divide }
-import ./units { Width }
+import ./units { Position, Width }
 
 // Shares are in thousandths of a percent.
 const whole = 100_000
@@ -56,4 +56,10 @@ pub fn Gauging.doubts(self) -> List<Doubt> {
   if @rise.greatest > @limits.rise { doubts.push(:rise) }
   if @strips.any(strip => @share(strip) > @limits.share) { doubts.push(:share) }
   doubts
+}
+
+// Where too much water is unmeasured: in the strip with the most flow, if its share is too large.
+pub fn Gauging.place_to_add(self) -> Position? {
+  heaviest = try @strips.max_by(strip => strip.flow)
+  if @share(heaviest) > @limits.share { heaviest.place_to_split(@width) } else { none }
 }

@@ -120,6 +120,18 @@ test "CROSS reports each sounding, then the strips, then the total" with scenari
   })
 }
 
+test "a strip that's too large is doubtful, unless the machine may add soundings" with scenarios {
+  with_server(() => {
+    coarse = ask("a", "CROSS extra=0\n")
+    expect number(coarse, "strips") == 20.0
+    expect coarse.ends_with(" verdict=doubtful doubts=share\n")
+
+    fine = ask("a", "CROSS\n")
+    expect number(fine, "strips") > 20.0 and fine.ends_with(" verdict=good\n")
+    expect fine.lines().all(line => not line.starts_with("STRIP") or number(line, "share") <= 10.0)
+  })
+}
+
 test "a crossing in a flood is doubtful, unless the caller allows that rise" with scenarios {
   with_server(() => {
     _ = send("b", "RIVER 5.5 300\n")

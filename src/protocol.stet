@@ -1,5 +1,5 @@
 // The words on the wire. README.md describes them for callers.
-import ./crossing { Plan, SoundingCount }
+import ./crossing { ExtraCount, Plan, SoundingCount }
 import ./gauging { Gauging, RiseLimit, ShareLimit }
 import ./river { River }
 import ./sounding { Sounding }
@@ -13,7 +13,7 @@ table Verb | usage: Str {
   truth    | "TRUTH"
   river    | "RIVER 4..10 0..604800"
   sound    | "SOUND 0..WIDTH"
-  cross    | "CROSS [first=1..500] [share=1..100] [rise=0..6]"
+  cross    | "CROSS [first=1..500] [extra=0..500] [share=1..100] [rise=0..6]"
   stop     | "STOP"
 }
 
@@ -52,6 +52,7 @@ fn parse_plan(arguments: [Str]) -> Plan? {
 
     match name {
       "first" => plan.first = try SoundingCount.of(try value.to_int())
+      "extra" => plan.extra = try ExtraCount.of(try value.to_int())
       "share" => plan.limits.share = try ShareLimit.of(try parse_decimal(value))
       "rise" => plan.limits.rise = try RiseLimit.of(try parse_decimal(value))
       else => return none

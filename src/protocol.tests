@@ -7,8 +7,8 @@ test "numbers are read exactly, up to the ends of their ranges" {
 
 test "a crossing's options come in any order" {
   expect parse("CROSS") == :order(:cross(Plan {}))
-  expect parse("CROSS rise=0.2 first=7 share=2.5")
-    == :order(:cross(Plan { first: 7, limits: Limits { share: 2_500, rise: 200 } }))
+  expect parse("CROSS rise=0.2 first=7 extra=0 share=2.5")
+    == :order(:cross(Plan { first: 7, extra: 0, limits: Limits { share: 2_500, rise: 200 } }))
 }
 
 test "a command with bad arguments is refused" {
@@ -23,6 +23,7 @@ test "a command with bad arguments is refused" {
     "CROSS first=501",
     "CROSS first=5 first=6",
     "CROSS share=0.999",
+    "CROSS extra=501",
     "CROSS rise=-1",
     "CROSS fast=1",
     "RIVER 5",

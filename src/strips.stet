@@ -2,6 +2,9 @@
 import ./sounding { Sounding }
 import ./units { Flow, Position, Width }
 
+// Positions are whole millimeters, so a narrower strip may have no room for another sounding.
+const narrowest_to_split = 3
+
 // The water between two distances from the left bank, all taken to be like its sounding.
 pub data Strip { from: Position, to: Position, sounding: Sounding, flow: Flow }
 
@@ -43,3 +46,19 @@ pub fn divide(soundings: [Sounding], width: Width) -> List<Strip> {
 }
 
 fn halfway(left: Sounding, right: Sounding) -> Position { (left.position + right.position) / 2 }
+
+// Where one more sounding would take the most from a strip: halfway from its own sounding to the
+// next, or to the bank, on the side where it reaches further.
+pub fn Strip.place_to_split(self, width: Width) -> Position? {
+  require @from < @sounding.position <= @to <= width
+  claim (result is none) == (@to - @from < narrowest_to_split)
+
+  if @to - @from < narrowest_to_split { return none }
+
+  position = @sounding.position
+  if position - @from >= @to - position {
+    if @from == 0 { position / 2 } else { @from }
+  } else {
+    if @to == width { (position + width) / 2 } else { @to }
+  }
+}

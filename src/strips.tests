@@ -19,3 +19,18 @@ test "every millimeter is in just one strip" (places: List<u16>, millimeter: u16
   expect strips.count(strip => strip.from <= millimeter < strip.to) == 1
   expect strips.sum(strip => strip.to - strip.from) == 70_000
 }
+
+test "a strip is split on its wider side" {
+  strips = divide([sounding_at(3_000), sounding_at(4_000), sounding_at(8_000)], 20_000)
+  expect strips.map(strip => strip.place_to_split(20_000)) == [1_500, 6_000, 14_000]
+}
+
+test "a split never repeats a sounding or lands on a bank, however crowded they are" {
+  (a, b, c) = (each(1..=6), each(1..=6), each(1..=6))
+  for positions in [[a, a + b, a + b + c], [10_000 - a - b - c, 10_000 - a - b, 10_000 - a]] {
+    for strip in divide(positions.map(position => sounding_at(position)), 10_000) {
+      place = strip.place_to_split(10_000) else continue
+      expect 0 < place < 10_000 and not positions.has(place)
+    }
+  }
+}
