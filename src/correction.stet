@@ -4,6 +4,8 @@ import ./cableway { Readings, cable_height }
 
 // How far the meter is below the surface. It's negative in the air.
 pub fn meter_depth(readings: Readings) -> Int {
+  claim -20_000 <= result <= 20_000
+
   angle = (F64(readings.angle) / 1000.0).to_radians()
 
   // Above the water the line is straight, and slants at the angle that's read.
@@ -17,5 +19,6 @@ pub fn meter_depth(readings: Readings) -> Int {
     (1.0 / angle.cos() + angle.sin().atanh() / angle.tan()) / 2.0
   }
 
-  (wet_line / line_per_depth).round().to_int() else panic("the line never lies flat")
+  (wet_line / line_per_depth).round().to_int(-20_000, 20_000)
+    else panic("the meter is within a line's length of the surface")
 }

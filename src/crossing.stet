@@ -3,6 +3,7 @@ import ./cableway { Motion, Readings }
 import ./gauging { Gauging, Limits }
 import ./rise { Rise }
 import ./sounding { Sounder, Sounding }
+import ./strips { are_in_order }
 import ./units { Level, Position, Width }
 
 pub type SoundingCount = Int where 1 <= it <= 500
@@ -18,6 +19,20 @@ pub type Crossing {
   pub readonly rise: Rise,
   soundings: List<Sounding> = [],  // from the left bank to the right
   sounder: Sounder? = none,
+}
+  claim are_in_order(@soundings, @width) and @soundings.size <= @plan.first + @plan.extra
+
+  // The first soundings go from left to right, and no place is ever sounded twice.
+  claim if @soundings.size < @plan.first {
+    @soundings.all(taken => taken.position < first_position(@width, @plan, @soundings.size))
+  }
+  claim if @sounder is some(sounder) { may_sound(@soundings, @width, @plan, sounder.position) }
+
+spec fn may_sound(soundings: [Sounding], width: Width, plan: Plan, position: Int) -> Bool {
+  0 < position < width
+    and soundings.size < plan.first + plan.extra
+    and soundings.all(taken => taken.position != position)
+    and if soundings.size < plan.first { position == first_position(width, plan, soundings.size) }
 }
 
 pub type Step = move(Motion) | sounded(Sounding) | done(Gauging)
@@ -35,6 +50,8 @@ pub fn Crossing.advance(edit self, readings: Readings) -> Step {
   claim if result is :done(gauging) {
     gauging.width == @width and gauging.limits == @plan.limits and identical(gauging.rise, @rise)
   }
+
+  claim if result is :move(:travel(to)) { to <= @width }
 
   // It stops with too large a share only if it may add no more, or a strip has no room for one.
   claim if result is :done(gauging) and gauging.doubts().has(:share) {
@@ -61,10 +78,23 @@ pub fn Crossing.advance(edit self, readings: Readings) -> Step {
   }
 }
 
-fn Crossing.gauging(self) -> Gauging { Gauging(@soundings, @width, @rise, @plan.limits) }
+fn Crossing.gauging(self) -> Gauging {
+  require not @soundings.is_empty()
+
+  Gauging(@soundings, @width, @rise, @plan.limits)
+}
 
 fn Crossing.next_position(self) -> Position? {
+  claim if result is some(position) { may_sound(@soundings, @width, @plan, position) }
+
   taken = @soundings.size
-  if taken < @plan.first { return @width * (2 * taken + 1) / (2 * @plan.first) }
+  if taken < @plan.first { return first_position(@width, @plan, taken) }
   if taken < @plan.first + @plan.extra { @gauging().place_to_add() } else { none }
+}
+
+// The middle of one of `plan.first` equal strips.
+fn first_position(width: Width, plan: Plan, index: Int) -> Position {
+  require 0 <= index < plan.first
+
+  width * (2 * index + 1) / (2 * plan.first)
 }

@@ -1,7 +1,7 @@
 // The result of a crossing: its strips, their total flow, and whether it can be trusted.
 import ./rise { Rise }
 import ./sounding { Sounding }
-import ./strips { Strip, covers, divide }
+import ./strips { Strip, are_in_order, covers, divide, meet_halfway }
 import ./units { Position, Width }
 
 // Shares are in thousandths of a percent.
@@ -22,7 +22,7 @@ pub type Gauging {
   pub readonly strips: List<Strip>,
   pub readonly flow: Int,
 }
-  claim covers(@strips, @width)
+  claim covers(@strips, @width) and meet_halfway(@strips)
   claim @flow == @strips.sum(strip => strip.flow)
 
 pub fn Gauging.new(
@@ -31,8 +31,10 @@ pub fn Gauging.new(
   take rise: Rise,
   limits: Limits,
 ) -> Gauging {
+  require 0 < soundings.size <= 1_000 and are_in_order(soundings, width)
   claim result.width == width and result.limits == limits and identical(result.rise, rise)
   claim result.strips.size == soundings.size
+  claim every i, strip in result.strips { strip.sounding == soundings[i] }
 
   strips = divide(soundings, width)
   flow = strips.sum(strip => strip.flow)
@@ -60,6 +62,10 @@ pub fn Gauging.doubts(self) -> List<Doubt> {
 
 // Where too much water is unmeasured: in the strip with the most flow, if its share is too large.
 pub fn Gauging.place_to_add(self) -> Position? {
+  claim if result is some(place) {
+    0 < place < @width and @strips.all(strip => strip.sounding.position != place)
+  }
+
   heaviest = try @strips.max_by(strip => strip.flow)
   if @share(heaviest) > @limits.share { heaviest.place_to_split(@width) } else { none }
 }

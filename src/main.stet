@@ -1,4 +1,6 @@
 // A TCP server that plays a river gauging cableway. README.md lists its commands.
+must only panic explicitly
+
 import cli
 import net
 import tasks

@@ -34,6 +34,10 @@ fn settings(depth: Depth) -> List<Int> {
 
 // Decides what to do in the next second.
 pub fn Sounder.advance(edit self, readings: Readings) -> Step {
+  claim @position == old @position
+  claim if result is :move(:travel(to)) { to == @position }
+  claim if result is :done(sounding) { sounding.position == @position }
+
   if readings.position != @position { return :move(:travel(@position)) }
 
   if @bottom is none and readings.touches_bed {
@@ -51,5 +55,5 @@ pub fn Sounder.advance(edit self, readings: Readings) -> Step {
   depth_now = bottom.depth + readings.level - bottom.level
   shortfall = depth_now * tenths / 10 - meter_depth(readings)
   if shortfall.abs() <= setting_tolerance and readings.speed is some(speed) { @speeds.push(speed) }
-  :move(:wind(readings.line + shortfall))
+  :move(:wind(Line.of(readings.line + shortfall) else panic("the line reaches any setting")))
 }

@@ -32,6 +32,10 @@ pub type State {
   // News outlives its job, so a caller that reads slowly doesn't hold up the machine.
   news: Table<OrderId, List<News>> = Table(),
 }
+  claim if @job is some(job) and job.work is :sounding(sounder) {
+    sounder.position <= @cableway.river.width
+  }
+
   // A crossing spans this river, and no change of level gets past it.
   claim if @job is some(job) and job.work is :crossing(crossing) {
     crossing.width == @cableway.river.width and crossing.rise.latest == @cableway.river.level

@@ -17,6 +17,12 @@ pub spec fn covers(strips: [Strip], width: Int) -> Bool {
     and every strip in strips { strip.from < strip.sounding.position <= strip.to }
 }
 
+pub spec fn meet_halfway(strips: [Strip]) -> Bool {
+  every i in 1..strips.size {
+    strips[i].from == (strips[i - 1].sounding.position + strips[i].sounding.position) / 2
+  }
+}
+
 // The soundings are between the banks, in order, and no two are in the same place.
 pub fn are_in_order(soundings: [Sounding], width: Width) -> Bool {
   soundings.all(sounding => 0 < sounding.position < width)
@@ -26,7 +32,7 @@ pub fn are_in_order(soundings: [Sounding], width: Width) -> Bool {
 // Neighboring strips meet halfway between their soundings, and the outer two reach the banks.
 pub fn divide(soundings: [Sounding], width: Width) -> List<Strip> {
   require soundings.size > 0 and are_in_order(soundings, width)
-  claim covers(result, width)
+  claim covers(result, width) and meet_halfway(result)
   claim result.size == soundings.size
   claim every i, strip in result { strip.sounding == soundings[i] }
 
