@@ -1,0 +1,66 @@
+// Tries the built server on real sockets: the largest crossing in the highest flood, with a crowd
+// of other callers. The program's path is in PROGRAM, and a free port in PORT.
+import exec
+import net
+import settings
+
+type Thousandths = Decimal(3)
+
+// Sends the commands and closes the sending side, as `nc -N` does.
+fn call(port: net.Port, commands: Str) -> net.Conn {
+  socket = net.connect("127.0.0.1", port)
+  socket.add(commands.bytes)
+  _ = Net.shutdown(socket)
+  socket
+}
+
+fn read_lines(socket: net.Conn) -> List<Text> {
+  var received = List<u8>()
+  while socket.next() is some(bytes) { received.extend(bytes) }
+  received.utf8_lossy().lines().map(line => "{line}")
+}
+
+fn number(line: Str, name: Str) -> Int {
+  value = line.words().filter_map(word => word.strip_prefix("{name}=")).first()
+    else panic("no {name} in {line}")
+  (Thousandths.read(value) else panic("{name} isn't a number in {line}")).units
+}
+
+fn main() {
+  program = Env.get("PROGRAM") else panic("PROGRAM isn't set")
+  port = settings.port("PORT") else panic("PORT isn't set")
+  arguments: List<Text> = ["--listen", "127.0.0.1:{port}", "--width", "1000", "--pace", "3600"]
+  :started(server) = exec.start(exec.any_program(program, arguments), exec.Start {
+    output: :pipe,
+    error: :inherit,
+  }) else panic("the server didn't start")
+
+  if Exec.stream(server, :output)?.next() is none { panic("the server didn't start") }
+
+  true_flow = number(read_lines(call(port, "RIVER 10 0\nTRUTH\n"))[1], "flow")
+  crossing = call(port, "CROSS first=500 extra=500 share=1\n")
+  while not read_lines(call(port, "STATUS\n"))[0].contains("machine=busy") {}
+
+  var crowd = List<net.Conn>()
+  for _ in 0..200 { crowd.push(call(port, "SOUND 1\n")) }
+  for caller in crowd {
+    if read_lines(caller) != ["ERR busy"] { panic("an order got in during the crossing") }
+  }
+
+  lines = read_lines(crossing)
+  strips = lines.filter(line => line.starts_with("STRIP "))
+  var covered = 0, flow = 0
+  for strip in strips {
+    if number(strip, "from") != covered { panic("a gap or an overlap at {strip}") }
+    covered = number(strip, "to")
+    flow += number(strip, "flow")
+  }
+
+  total = lines.last() else panic("no reply")
+  if strips.size < 500 or covered != 1_000_000 { panic("the strips don't span the river") }
+  if number(total, "flow") != flow { panic("the total isn't the sum of the strips") }
+  if (flow - true_flow).abs() * 100 > true_flow { panic("the flow is more than 1% out") }
+  if not total.ends_with(" verdict=good") { panic("a steady river was doubted") }
+
+  if exec.stop(server, :term, 10s) is not :exited(0) { panic("the server didn't stop cleanly") }
+}
