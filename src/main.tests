@@ -76,6 +76,13 @@ test "SOUND measures one place, anywhere from bank to bank" with scenarios {
   })
 }
 
+test "a caller that waits minutes for a sounding isn't dropped as idle" with scenarios {
+  scenarios.run(main, settings: ["--listen", "127.0.0.1:8090", "--pace", "1"], () => {
+    expect ask("a", "SOUND 60\n").starts_with("OK position=60.000 ")
+    expect number(send("a", "STATUS\n"), "time") > 120.0
+  })
+}
+
 test "commands that are sent together are answered in order" with scenarios {
   with_server(() => {
     _ = send("a", "SOUND 10\nSOUND 20\nSTATUS\n")
