@@ -41,7 +41,11 @@ pub fn Crossing.new(width: Width, level: Level, plan: Plan) -> Crossing {
   Crossing { width, plan, rise: Rise(level) }
 }
 
-pub fn Crossing.note_level(edit self, level: Level) { @rise.note(level) }
+pub fn Crossing.note_level(edit self, level: Level) {
+  claim @rise.levels == old @rise.levels + [level]
+
+  @rise.note(level)
+}
 
 // Decides what to do in the next second.
 pub fn Crossing.advance(edit self, readings: Readings) -> Step {
