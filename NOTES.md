@@ -19,3 +19,23 @@
 5. A line that's dragged downstream doesn't make the river seem deeper than it is.
 6. While a strip carries too large a share, the machine adds soundings, up to the number I allow.
 7. Nobody else's order moves the machine during mine, and I get only my own results.
+
+## Other rules
+- Reaching a limit exactly isn't doubtful. Shares are shown rounded up, so they may add up to a
+  little over 100.
+- A crossing's rise is watched from when it's ordered, and counts a recovery from a dip.
+- Strips meet halfway between soundings, and the outer two reach the banks.
+- Each extra sounding goes beside the strip with the most flow, halfway to the next sounding or the
+  bank, on the side where that strip reaches further.
+- Speed is the average of 40 seconds each at 0.8 and 0.2 of the depth, or at 0.6 in water under
+  0.75 m deep. Seconds in which the meter is over 2 cm from its setting don't count, so a very
+  fast change of level delays a sounding.
+- The trolley moves at 1 m/s and the winch at 0.5 m/s. The trolley travels only with the meter at
+  least 0.5 m above the water, and otherwise waits while the meter is lifted.
+- An order is answered as its last measurement ends. The idle machine then lifts the meter 1 m clear
+  of the water, and stays where it is.
+- A stopped crossing gives no total. The soundings that were already sent stand.
+- A caller that only closes its sending side still gets its replies. One that hangs up loses its
+  order, but that may not be noticed until a sounding or two later.
+- A `RIVER` command replaces any change of level that's under way.
+- A command's name may be in either case. Options are in lower case, and each may be given once.

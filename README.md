@@ -1,3 +1,81 @@
 # River Gauging Cableway
 
-A TCP server that plays the trolley, winch and current meter of a cableway above a made-up river.
+A TCP server that plays the trolley, winch and current meter of a cableway above a made-up river,
+so that field software can be tested in a flood. Callers order one sounding or a full crossing. The
+machine corrects for the current dragging its line, adds soundings where one strip carries too much
+of the water, and returns the total flow, strip by strip.
+
+## Running it
+
+    stet build
+    tmp/main --listen 127.0.0.1:9000
+
+`--seed N` picks the riverbed, `--width N` is 10 to 1000 m (60 by default), and `--pace N` is how
+many simulated seconds pass in a real one, from 1 to 3600 (60 by default). Nothing is saved. There
+is no sign-in, so listen only where every caller may stop the machine or flood the river.
+
+Then, in bash:
+
+    exec 3<>/dev/tcp/127.0.0.1/9000
+    echo 'SOUND 27.5' >&3; head -n 1 <&3
+    echo 'CROSS first=2 share=100' >&3; head -n 5 <&3
+
+prints, over a few seconds:
+
+    OK position=27.500 depth=2.901 speed=1.436 level=5.000 line=9.904 angle=1.600
+    SOUNDING position=15.000 depth=2.442 speed=1.280 level=5.000 line=9.443 angle=1.071
+    SOUNDING position=45.000 depth=2.873 speed=1.426 level=5.000 line=9.876 angle=1.564
+    STRIP from=0.000 to=30.000 position=15.000 depth=2.442 speed=1.280 flow=93.773 share=43.278
+    STRIP from=30.000 to=60.000 position=45.000 depth=2.873 speed=1.426 flow=122.907 share=56.723
+    OK flow=216.680 strips=2 first-level=5.000 last-level=5.000 rise=0.000 verdict=good
+
+## The protocol
+A command is one line, and its reply ends with a line that starts with `OK` or `ERR`. Units are m,
+m/s, m³/s, degrees and percent, with up to three decimal places, and whole simulated seconds.
+Positions are from the left bank. Levels are from the lowest point of the bed: the river starts at
+5 m, and the cable is at 12 m.
+
+| Command | What it does |
+|-|-|
+| `SOUND position` | Measures one place. `depth` is corrected for drag, `line` and `angle` are the raw readings at the bed, and `speed` is the average from surface to bed. |
+| `CROSS [option=value …]` | Sends a `SOUNDING` line as each is taken, then the `STRIP` lines from left to right, then the total. |
+| `STOP` | Ends the order that's under way, if any. Its caller gets `ERR stopped`. |
+| `STATUS` | Gives `time`, `machine` (`idle` or `busy`), `width`, `level`, `position`, `line`, `angle` and `meter` (`dry` or `wet`). |
+| `RIVER level seconds` | Moves the water steadily to a level from 4 to 10 m, over 0 to 604800 seconds. `RIVER 9 3600` is a flood. |
+| `TRUTH` | Gives the `level` and the real `flow` right now, to check a gauging against. |
+
+| Option of `CROSS` | Range | Default | Meaning |
+|-|-|-|-|
+| `first` | 1 to 500 | 20 | How many evenly spaced soundings it starts with |
+| `extra` | 0 to 500 | 30 | How many more it may add |
+| `share` | 1 to 100 | 10 | The largest percentage of the flow that one strip may carry |
+| `rise` | 0 to 6 | 0.15 | The most that the river may rise during the crossing |
+
+The total ends with `verdict=good`, or with `verdict=doubtful doubts=…`, which names `rise`, `share`
+or `rise,share`.
+
+There is one machine, and an order gets `ERR busy` while another is under way. A connection's
+commands are answered one after another, so use a second connection to watch, stop or flood an
+order. `ERR bad-argument` comes with the command's usage, and `ERR shutdown` ends an order when the
+server stops. The connection is closed after `ERR unknown-command`, `ERR too-long` (over 256 bytes)
+and `ERR full` (too many callers), and after a minute's silence between commands.
+
+## What's proved
+- The strips cover the river's width exactly, with no gap or overlap, and each holds its sounding.
+- In any second in which the trolley moves, the meter is above the water from start to end,
+  whatever the machine is told and the river does.
+- A gauging is doubtful exactly when the river's greatest rise, or one strip's share, is over the
+  caller's limit. That rise is the greatest from any level during the crossing to any later one.
+- Each strip's flow is its width times its depth times its speed, and the total is their sum.
+- A crossing takes no more soundings than it's allowed. It ends with too large a share only when
+  it has used them all, or an overloaded strip is under 3 mm wide.
+- A new order never displaces one that's under way, and a caller that leaves doesn't end another's.
+- No index, sum or conversion can fail, short of a 64-bit counter running out.
+
+**Checked at run time:** that the floating-point physics stays in range, as in "the line reaches
+the bed", and that an order's news has somewhere to go. A failure there would end the server.
+
+**Only tested:** the accuracy (in a steady river, depth within 1 mm and speed within 1%, and the
+usual crossing within 3% of the true flow on the beds that were tried), where soundings are added,
+that orders finish, that each caller gets its own results, reading commands and wording replies,
+the clock, hang-ups and shutdown.
