@@ -70,7 +70,7 @@ and `ERR full` (too many callers), and after a minute's silence between commands
 - A crossing takes no more soundings than it's allowed. It ends with too large a share only when
   it has used them all, or an overloaded strip is under 3 mm wide.
 - A new order never displaces one that's under way, and a caller that leaves doesn't end another's.
-- No index, sum or conversion can fail, short of a 64-bit counter running out.
+- No index or whole-number arithmetic in this code can fail, short of a 64-bit counter running out.
 
 **Checked at run time:** that the floating-point physics stays in range, as in "the line reaches
 the bed", and that an order's news has somewhere to go. A failure there would end the server.

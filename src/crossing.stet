@@ -58,10 +58,8 @@ pub fn Crossing.advance(edit self, readings: Readings) -> Step {
   claim if result is :move(:travel(to)) { to <= @width }
 
   // It stops with too large a share only if it may add no more, or a strip has no room for one.
-  claim if result is :done(gauging) and gauging.doubts().has(:share) {
-    gauging.strips.size >= @plan.first + @plan.extra or any strip in gauging.strips {
-      strip.flow * 100_000 > @plan.limits.share * gauging.flow and strip.to - strip.from < 3
-    }
+  claim if result is :done(gauging) {
+    gauging.strips.size >= @plan.first + @plan.extra or gauging.is_as_fine_as_can_be()
   }
 
   if @sounder is none {

@@ -66,6 +66,16 @@ pub fn Gauging.place_to_add(self) -> Position? {
     0 < place < @width and @strips.all(strip => strip.sounding.position != place)
   }
 
+  claim if result is none { @is_as_fine_as_can_be() }
+
   heaviest = try @strips.max_by(strip => strip.flow)
   if @share(heaviest) > @limits.share { heaviest.place_to_split(@width) } else { none }
+}
+
+// No strip carries too large a share, or else one that does has no room for another sounding.
+pub spec fn Gauging.is_as_fine_as_can_be(self) -> Bool {
+  @strips.all(strip => strip.flow * 100_000 <= @limits.share * @flow)
+    or @strips.any(
+      strip => strip.flow * 100_000 > @limits.share * @flow and strip.to - strip.from < 3
+    )
 }
