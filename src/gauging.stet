@@ -1,7 +1,7 @@
 // The result of a crossing: its strips, their total flow, and whether it can be trusted.
 import ./rise { Rise }
 import ./sounding { Sounding }
-import ./strips { Strip, are_in_order, covers, divide, meet_halfway }
+import ./strips { Strip, are_in_order, covers, divide, has_right_flow, meet_halfway }
 import ./units { Position, Width }
 
 // Shares are in thousandths of a percent.
@@ -23,6 +23,7 @@ pub type Gauging {
   pub readonly flow: Int,
 }
   claim covers(@strips, @width) and meet_halfway(@strips)
+  claim every strip in @strips { has_right_flow(strip) }
   claim @flow == @strips.sum(strip => strip.flow)
 
 pub fn Gauging.new(
@@ -43,6 +44,12 @@ pub fn Gauging.new(
 
 // It's rounded up, so the share that a caller sees is over the limit just when the exact one is.
 pub fn Gauging.share(self, strip: Strip) -> Int {
+  claim if @flow > 0 {
+    (result - 1) * @flow < strip.flow * 100_000 <= result * @flow
+  }
+
+  claim if @flow == 0 { result == 0 }
+
   if @flow == 0 { 0 } else { (strip.flow * whole).ceil_div(@flow) }
 }
 

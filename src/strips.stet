@@ -23,6 +23,12 @@ pub spec fn meet_halfway(strips: [Strip]) -> Bool {
   }
 }
 
+// A strip's flow is its width times its depth times its speed, to the nearest liter a second.
+pub spec fn has_right_flow(strip: Strip) -> Bool {
+  exact = (strip.to - strip.from) * strip.sounding.bottom.depth * strip.sounding.speed
+  -500_000 <= strip.flow * 1_000_000 - exact <= 500_000
+}
+
 // The soundings are between the banks, in order, and no two are in the same place.
 pub fn are_in_order(soundings: [Sounding], width: Width) -> Bool {
   soundings.all(sounding => 0 < sounding.position < width)
@@ -35,12 +41,7 @@ pub fn divide(soundings: [Sounding], width: Width) -> List<Strip> {
   claim covers(result, width) and meet_halfway(result)
   claim result.size == soundings.size
   claim every i, strip in result { strip.sounding == soundings[i] }
-
-  // A strip's flow is its width times its depth times its speed, to the nearest liter a second.
-  claim every strip in result {
-    exact = (strip.to - strip.from) * strip.sounding.bottom.depth * strip.sounding.speed
-    -500_000 <= strip.flow * 1_000_000 - exact <= 500_000
-  }
+  claim every strip in result { has_right_flow(strip) }
 
   List.filled_by(soundings.size, i => {
     from = if i == 0 { 0 } else { halfway(soundings[i - 1], soundings[i]) }
