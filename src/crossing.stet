@@ -17,7 +17,7 @@ pub type Crossing {
   pub readonly width: Width,
   pub readonly plan: Plan,
   pub readonly rise: Rise,
-  soundings: List<Sounding> = [],  // from the left bank to the right
+  pub readonly soundings: List<Sounding> = [],  // from the left bank to the right
   sounder: Sounder? = none,
 }
   claim are_in_order(@soundings, @width) and @soundings.size <= @plan.first + @plan.extra
@@ -38,11 +38,15 @@ spec fn may_sound(soundings: [Sounding], width: Width, plan: Plan, position: Int
 pub type Step = move(Motion) | sounded(Sounding) | done(Gauging)
 
 pub fn Crossing.new(width: Width, level: Level, plan: Plan) -> Crossing {
+  claim result.width == width and result.plan == plan and result.rise.levels == [level]
+  claim result.soundings.is_empty()
+
   Crossing { width, plan, rise: Rise(level) }
 }
 
 pub fn Crossing.note_level(edit self, level: Level) {
   claim @rise.levels == old @rise.levels + [level]
+  claim identical(self, Crossing { ..old self, rise: @rise })
 
   @rise.note(level)
 }
@@ -55,7 +59,18 @@ pub fn Crossing.advance(edit self, readings: Readings) -> Step {
     gauging.width == @width and gauging.limits == @plan.limits and identical(gauging.rise, @rise)
   }
 
+  // It keeps just the soundings that it reports, and the strips are made of those.
+  claim match result {
+    :sounded(sounding) => is_permutation(@soundings, old @soundings + [sounding])
+    :move(_) | :done(_) => @soundings == old @soundings
+  }
+
+  claim if result is :done(gauging) { gauging.is_made_of(@soundings) }
+
   claim if result is :move(:travel(to)) { to <= @width }
+
+  // It never stops before its first soundings are taken.
+  claim if result is :done(gauging) { gauging.strips.size >= @plan.first }
 
   // It stops with too large a share only if it may add no more, or a strip has no room for one.
   claim if result is :done(gauging) {

@@ -34,12 +34,16 @@ pub fn Gauging.new(
 ) -> Gauging {
   require 0 < soundings.size <= 1_000 and are_in_order(soundings, width)
   claim result.width == width and result.limits == limits and identical(result.rise, rise)
-  claim result.strips.size == soundings.size
-  claim every i, strip in result.strips { strip.sounding == soundings[i] }
+  claim result.is_made_of(soundings)
 
   strips = divide(soundings, width)
   flow = strips.sum(strip => strip.flow)
   Gauging { width, limits, rise, strips, flow }
+}
+
+// There's one strip for each of these soundings, and no other.
+pub spec fn Gauging.is_made_of(self, soundings: [Sounding]) -> Bool {
+  @strips.size == soundings.size and every i, strip in @strips { strip.sounding == soundings[i] }
 }
 
 // It's rounded up, so the share that a caller sees is over the limit just when the exact one is.
