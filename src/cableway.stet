@@ -35,9 +35,15 @@ pub type Cableway {
   pub readonly line: Line = 0,
 } where position <= river.width
   // The trolley never travels with the meter underwater, whatever it's told and the river does.
-  claim every method {
-    if @position != old @position { is_dry(old self) and is_dry(self) and @line == old @line }
+  claim every method { travels_dry(old self, self) }
+
+// If the trolley has moved, the meter was above the water before and after, and the winch was
+// still.
+pub spec fn travels_dry(before: Cableway, after: Cableway) -> Bool {
+  if after.position != before.position {
+    is_dry(before) and is_dry(after) and after.line == before.line
   }
+}
 
 // In the air the line hangs straight down.
 spec fn is_dry(cableway: Cableway) -> Bool { cable_height - cableway.line > cableway.river.level }

@@ -2,7 +2,7 @@
 // that each caller has yet to be sent.
 import shared_state { SharedState, Table, Tx, Visitor }
 import tasks
-import ./cableway { Cableway, Motion }
+import ./cableway { Cableway, Motion, travels_dry }
 import ./crossing { Crossing, Plan }
 import ./gauging { Gauging }
 import ./river { River }
@@ -39,6 +39,19 @@ pub type State {
   // A crossing spans this river, and no change of level gets past it.
   claim if @job is some(job) and job.work is :crossing(crossing) {
     crossing.width == @cableway.river.width and crossing.rise.latest == @cableway.river.level
+  }
+
+  // The trolley never travels with the meter underwater, whatever the callers do.
+  claim every method { travels_dry(old @cableway, @cableway) }
+
+  // Nothing jumps. The banks stay put, and the machine moves only as a second passes, by no more
+  // than the trolley and the winch can in that time.
+  claim every method {
+    seconds = @time - old @time
+    0 <= seconds <= 1
+      and @cableway.river.width == old @cableway.river.width
+      and (@cableway.position - old @cableway.position).abs() <= 1_000 * seconds
+      and (@cableway.line - old @cableway.line).abs() <= 500 * seconds
   }
 
 fn State.visit_tables(edit self, edit visitor: Visitor) { @news.visit(edit visitor) }
