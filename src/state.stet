@@ -54,6 +54,35 @@ pub type State {
       and (@cableway.line - old @cableway.line).abs() <= 500 * seconds
   }
 
+  // Only `place` starts work, and from then on it's the same caller's work until it ends.
+  claim every pub method except [place] {
+    if @job is some(after) {
+      old @job is some(before) and carries_on(before, after, @cableway.river.level)
+    }
+  }
+
+// The work is just what was ordered, and none of it is done yet.
+spec fn starts(work: Work, order: Order, level: Level) -> Bool {
+  match order {
+    :sound(position) => work is :sounding(sounder) and identical(sounder, Sounder(position))
+    :cross(plan) => work is :crossing(crossing)
+      and crossing.plan == plan
+      and crossing.rise.levels == [level]
+      and crossing.soundings.is_empty()
+  }
+}
+
+// The job keeps its caller and what was asked for, and a crossing forgets no level and invents
+// none.
+spec fn carries_on(before: Job, after: Job, level: Level) -> Bool {
+  after.order == before.order and match before.work {
+    :sounding(was) => after.work is :sounding(now) and now.position == was.position
+    :crossing(was) => after.work is :crossing(now)
+      and now.plan == was.plan
+      and (now.rise.levels == was.rise.levels or now.rise.levels == was.rise.levels + [level])
+  }
+}
+
 fn State.visit_tables(edit self, edit visitor: Visitor) { @news.visit(edit visitor) }
 
 pub fn new(take river: River) -> SharedState<State> {
@@ -76,6 +105,16 @@ pub fn State.place(edit self, order: Order) -> OrderId fails Refusal {
   // An order never displaces another, and an idle machine is never called busy.
   claim if old @job is not none { fails and identical(@job, old @job) }
   claim if old @job is none { never fails :busy }
+  claim if fails { identical(self, old self) }
+
+  // An idle machine takes any order that's between the banks, just as it's given.
+  claim if old @job is none {
+    fails == (order is :sound(position) and position > @cableway.river.width)
+  }
+
+  claim if succeeds {
+    @job is some(job) and job.order == result and starts(job.work, order, @cableway.river.level)
+  }
 
   work: Work = match order {
     :sound(position) if position > @cableway.river.width => fail Refusal.beyond_far_bank
