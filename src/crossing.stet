@@ -51,31 +51,30 @@ pub fn Crossing.note_level(edit self, level: Level) {
   @rise.note(level)
 }
 
+// The gauging goes by the whole river, the caller's limits, every level that was noted, and just
+// the soundings that were taken. Those include all the first ones, and leave too large a share only
+// if no more may be added, or a strip has no room for one.
+pub spec fn Crossing.ends_in(self, gauging: Gauging) -> Bool {
+  gauging.width == @width
+    and gauging.limits == @plan.limits
+    and identical(gauging.rise, @rise)
+    and gauging.is_made_of(@soundings)
+    and @plan.first <= gauging.strips.size <= @plan.first + @plan.extra
+    and (gauging.strips.size == @plan.first + @plan.extra or gauging.is_as_fine_as_can_be())
+}
+
 // Decides what to do in the next second.
 pub fn Crossing.advance(edit self, readings: Readings) -> Step {
-  // The verdict goes by the whole river, the caller's limits, and every level that was noted.
   claim @width == old @width and @plan == old @plan and identical(@rise, old @rise)
-  claim if result is :done(gauging) {
-    gauging.width == @width and gauging.limits == @plan.limits and identical(gauging.rise, @rise)
-  }
+  claim if result is :done(gauging) { (old self).ends_in(gauging) }
 
-  // It keeps just the soundings that it reports, and the strips are made of those.
+  // It keeps just the soundings that it reports.
   claim match result {
     :sounded(sounding) => is_permutation(@soundings, old @soundings + [sounding])
     :move(_) | :done(_) => @soundings == old @soundings
   }
 
-  claim if result is :done(gauging) { gauging.is_made_of(@soundings) }
-
   claim if result is :move(:travel(to)) { to <= @width }
-
-  // It never stops before its first soundings are taken.
-  claim if result is :done(gauging) { gauging.strips.size >= @plan.first }
-
-  // It stops with too large a share only if it may add no more, or a strip has no room for one.
-  claim if result is :done(gauging) {
-    gauging.strips.size >= @plan.first + @plan.extra or gauging.is_as_fine_as_can_be()
-  }
 
   if @sounder is none {
     @sounder = @next_position().map(position => Sounder(position))

@@ -36,6 +36,12 @@ pub type State {
     sounder.position <= @cableway.river.width
   }
 
+  // The job's news has somewhere to go, and a new order's id is nobody else's.
+  claim if @job is some(job) { @news.has(job.order) }
+  claim every order: OrderId {
+    if @news.has(order) { order <= @last_order }
+  }
+
   // A crossing spans this river, and no change of level gets past it.
   claim if @job is some(job) and job.work is :crossing(crossing) {
     crossing.width == @cableway.river.width and crossing.rise.latest == @cableway.river.level
@@ -61,6 +67,41 @@ pub type State {
     }
   }
 
+  // News goes only to the caller whose job it is, and tells just what that job did.
+  claim every pub method except [place, withdraw, take_news] {
+    every order: OrderId {
+      if old @job is some(job) and job.order == order {
+        is_told(job.work, @job, (old self).unread(order), @unread(order))
+      } else {
+        identical(@news.get(order), (old self).news.get(order))
+      }
+    }
+  }
+
+// The news that a caller has yet to be sent.
+spec fn State.unread(self, order: OrderId) -> [News] { @news.get(order) else [] }
+
+// The job that was doing `work` is now `job`, and its caller's news has gone from `was` to `now`.
+// One piece is added if it took a sounding or ended, and otherwise none.
+spec fn is_told(work: Work, job: Job?, was: [News], now: [News]) -> Bool {
+  if identical(now, was) {
+    job is some(going) and taken(going.work) == taken(work)
+  } else {
+    now.size == was.size + 1 and identical(now[..was.size], was) and match now[was.size] {
+      :progress(sounding) =>
+        job is some(going) and is_permutation(taken(going.work), taken(work) + [sounding])
+      :sounded(sounding) =>
+        job is none and work is :sounding(sounder) and sounding.position == sounder.position
+      :gauged(gauging) => job is none and work is :crossing(crossing) and crossing.ends_in(gauging)
+      :stopped => job is none
+    }
+  }
+}
+
+spec fn taken(work: Work) -> [Sounding] {
+  if work is :crossing(crossing) { crossing.soundings } else { [] }
+}
+
 // The work is just what was ordered, and none of it is done yet.
 spec fn starts(work: Work, order: Order, level: Level) -> Bool {
   match order {
@@ -80,6 +121,12 @@ spec fn carries_on(before: Job, after: Job, level: Level) -> Bool {
     :crossing(was) => after.work is :crossing(now)
       and now.plan == was.plan
       and (now.rise.levels == was.rise.levels or now.rise.levels == was.rise.levels + [level])
+  }
+}
+
+spec fn keeps_other_news(before: State, after: State, order: OrderId) -> Bool {
+  every other: OrderId {
+    other == order or identical(after.news.get(other), before.news.get(other))
   }
 }
 
@@ -112,6 +159,9 @@ pub fn State.place(edit self, order: Order) -> OrderId fails Refusal {
     fails == (order is :sound(position) and position > @cableway.river.width)
   }
 
+  // Its caller starts with no news, and nobody else's is touched.
+  claim if succeeds { result > old @last_order and @unread(result).is_empty() }
+  claim if succeeds { keeps_other_news(old self, self, result) }
   claim if succeeds {
     @job is some(job) and job.order == result and starts(job.work, order, @cableway.river.level)
   }
@@ -133,6 +183,10 @@ pub fn State.place(edit self, order: Order) -> OrderId fails Refusal {
 pub fn State.withdraw(edit self, order: OrderId) {
   // A caller that leaves doesn't end someone else's order.
   claim if old @job is some(job) and job.order != order { identical(@job, old @job) }
+  claim keeps_other_news(old self, self, order)
+
+  // Nothing is left of its own.
+  claim not @news.has(order)
 
   if @job?.order == order { @job = none }
   @news.remove(order)
@@ -183,5 +237,9 @@ pub fn news_for(order: OrderId) -> tasks.Notify { news_added.derive(order) }
 pub fn State.has_news(self, order: OrderId) -> Bool { not @news.at(order).is_empty() }
 
 pub fn State.take_news(edit self, order: OrderId) -> List<News> {
+  // A caller gets all of its own news, in order and once, and nothing else changes.
+  claim identical(result[..], (old self).unread(order)) and @unread(order).is_empty()
+  claim keeps_other_news(old self, self, order) and identical(@job, old @job)
+
   replace(edit @news.at_to_edit(order), [])
 }
