@@ -18,7 +18,7 @@ pub type Crossing {
   pub readonly plan: Plan,
   pub readonly rise: Rise,
   pub readonly soundings: List<Sounding> = [],  // from the left bank to the right
-  sounder: Sounder? = none,
+  pub readonly sounder: Sounder? = none,
 }
   claim are_in_order(@soundings, @width) and @soundings.size <= @plan.first + @plan.extra
 
@@ -74,7 +74,8 @@ pub fn Crossing.advance(edit self, readings: Readings) -> Step {
     :move(_) | :done(_) => @soundings == old @soundings
   }
 
-  claim if result is :move(:travel(to)) { to <= @width }
+  claim if result is :move(:travel(to)) { to <= @width and @sounder?.position == to }
+  claim if result is :sounded(sounding) { sounding.position == readings.position }
 
   if @sounder is none {
     @sounder = @next_position().map(position => Sounder(position))

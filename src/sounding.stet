@@ -38,6 +38,9 @@ pub fn Sounder.advance(edit self, readings: Readings) -> Step {
   claim if result is :move(:travel(to)) { to == @position }
   claim if result is :done(sounding) { sounding.position == @position }
 
+  // It measures nothing until the trolley is at its place.
+  claim if readings.position != @position { result is :move(:travel(_)) and self == old self }
+
   if readings.position != @position { return :move(:travel(@position)) }
 
   if @bottom is none and readings.touches_bed {

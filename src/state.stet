@@ -67,6 +67,11 @@ pub type State {
     }
   }
 
+  // Another caller can end my job only by stopping it.
+  claim every pub method except [stop, withdraw, tick] {
+    if old @job is not none { @job is not none }
+  }
+
   // News goes only to the caller whose job it is, and tells just what that job did.
   claim every pub method except [place, withdraw, take_news] {
     every order: OrderId {
@@ -121,6 +126,13 @@ spec fn carries_on(before: Job, after: Job, level: Level) -> Bool {
     :crossing(was) => after.work is :crossing(now)
       and now.plan == was.plan
       and (now.rise.levels == was.rise.levels or now.rise.levels == was.rise.levels + [level])
+  }
+}
+
+spec fn destination(work: Work) -> Position? {
+  match work {
+    :sounding(sounder) => sounder.position
+    :crossing(crossing) => crossing.sounder?.position
   }
 }
 
@@ -193,10 +205,33 @@ pub fn State.withdraw(edit self, order: OrderId) {
 }
 
 // Ends the order that's under way, if there is one.
-pub fn State.stop(edit self, edit tx: Tx) { @finish(edit tx, :stopped) }
+pub fn State.stop(edit self, edit tx: Tx) {
+  claim @job is none
+  claim if old @job is some(job) { @unread(job.order).last() is some(:stopped) }
+
+  @finish(edit tx, :stopped)
+}
 
 // Lets one second pass. With nothing to do, the machine keeps the meter clear of the water.
 pub fn State.tick(edit self, edit tx: Tx) {
+  claim @time == old @time + 1
+
+  // The trolley moves only for the job, and only toward the place that it's sounding.
+  claim if @cableway.position != old @cableway.position {
+    @job is some(job)
+      and destination(job.work) is some(to)
+      and (to - @cableway.position).abs() < (to - old @cableway.position).abs()
+  }
+
+  // Time alone never stops a job, and a sounding is from where the trolley is.
+  claim if old @job is some(job) and @unread(job.order).size > (old self).unread(job.order).size {
+    match @unread(job.order)[(old self).unread(job.order).size] {
+      :progress(sounding) | :sounded(sounding) => sounding.position == @cableway.position
+      :gauged(_) => true
+      :stopped => false
+    }
+  }
+
   motion = @advance_job(edit tx) else :lift
   @cableway.tick(motion)
   note_level(edit @job, @cableway.river.level)
