@@ -6,9 +6,16 @@ import net
 import tasks
 import server/listener
 import ./clock
+import ./protocol
 import ./river { River }
-import ./state { Shared }
+import ./state { Shared, State }
 import ./talk
+
+// There's no other way to place an order, to withdraw one, or to read or word its news.
+claim never uses State.place except [talk.run_order]
+claim never uses State.take_news except [talk.run_order]
+claim never uses protocol.news_reply except [talk.run_order]
+claim never uses State.withdraw except [talk.run_order]
 
 const first_level = 5_000
 

@@ -4,7 +4,7 @@ import shared_state
 import tasks
 import server/listener
 import ./protocol { Command }
-import ./state { Order, OrderId, Shared, news_for }
+import ./state { Order, OrderId, Shared, State, news_for }
 
 const max_line_size = 256
 
@@ -16,6 +16,11 @@ pub const options: listener.Options = listener.Options {
 }
 
 pub fn handle_connection(edit connection: listener.Connection) {
+  // The order that's placed is the one that was just read, with the caller's own limits.
+  claim before State.place(_, placed) {
+    last protocol.parse returned command and command is :order(order) and order == placed
+  }
+
   loop {
     connection.mark_idle()
     line = connection.read_line(max_line_size)
@@ -50,19 +55,50 @@ fn run_command(edit connection: listener.Connection, command: Command) {
   }
 }
 
+fn place(order: Order) -> OrderId {
+  // A change may be run again, and only the last run's id is this caller's.
+  claim if succeeds { last State.place returned id and id == result }
+
+  shared_state.change(Shared, (state, _) => state.place(order))
+}
+
 // However the connection ends, this is dropped, and the machine isn't left working for nobody.
 unique type Placed { order: OrderId } cleanup withdraw(order)
 
 fn withdraw(order: OrderId) {
+  claim State.withdraw called
+  claim every State.withdraw(_, id) returned _ { id == order }
+
   shared_state.change(Shared, (state, _) => state.withdraw(order))
 }
 
 fn run_order(edit connection: listener.Connection, order: Order) {
-  id = shared_state.change(Shared, (state, _) => state.place(order)) catch refusal {
-    return connection.send(protocol.refusal_reply(refusal))
-  }
+  // It reads the news of the order that it placed, and in the end withdraws that one alone.
+  claim before State.take_news(_, id) { last place returned mine and mine == id }
+  claim if succeeds { withdraws_its_own() }
+  claim if fails { withdraws_its_own() }
+
+  id = place(order) catch refusal { return connection.send(protocol.refusal_reply(refusal)) }
 
   _placed = Placed { order: id }
+  send_news(edit connection, id)
+}
+
+// Once its order is placed, that one is withdrawn, and no other.
+spec fn withdraws_its_own() -> Bool {
+  after place returned mine {
+    State.withdraw called and every State.withdraw(_, id) returned _ { id == mine }
+  }
+}
+
+fn send_news(edit connection: listener.Connection, id: OrderId) {
+  claim State.withdraw never called and place never called
+
+  // The only news that it words for its caller is what it has just taken.
+  claim before protocol.news_reply(news) {
+    last State.take_news returned taken and taken.any(piece => identical(piece, news))
+  }
+
   loop {
     // A shutdown doesn't end this wait, so it's short. A caller that has closed its sending side
     // may still be reading, so that doesn't end the order.
