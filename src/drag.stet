@@ -3,6 +3,7 @@
 //
 // The current pushes evenly along the wet part, and the streamlined weight pulls straight down. So
 // the line is a parabola below the surface, and straight above it.
+import ./math_bounds { known_between }
 import ./river { mean_speed }
 import ./units { Angle, Depth, Line, Speed }
 
@@ -11,28 +12,58 @@ const drag_factor = 0.00475
 
 // One place on the river: `air` is the height of the cable above the water.
 pub data Vertical { air: Depth, depth: Depth }
+  where 400 <= depth <= 10_000 and air + depth <= 12_000
 
 // The tangent of the line's angle above the water, with the meter `sunk` below the surface.
 fn Vertical.slope(self, sunk: Depth) -> F64 {
+  require sunk <= @depth
+  claim 0.0 <= result <= 0.51
+  claim if sunk <= 3_000 { result <= 0.155 }
+
   drag_factor * mean_speed(@depth).powi(2) * F64(sunk) / 1000.0
 }
 
 pub fn Vertical.angle(self, sunk: Depth) -> Angle {
-  (@slope(sunk).atan().to_degrees() * 1000.0).round().to_int(0, 90_000)
+  require sunk <= @depth
+  claim never panics
+  claim result <= 30_000 and if sunk <= 3_000 { result <= 9_000 }
+
+  slope = @slope(sunk)
+  radians = known_between(slope.atan(), 0.0, slope)
+  prove 0.0 <= radians <= 0.51
+  prove 0.0 <= radians.to_degrees() * 1000.0 <= 29_500.0
+  prove 0.0 <= (radians.to_degrees() * 1000.0).round() <= 30_000.0
+  (radians.to_degrees() * 1000.0).round().to_int(0, 90_000)
     else panic("a slope is finite and not negative")
 }
 
 // How much line it takes to put the meter `sunk` below the surface.
 pub fn Vertical.line_for(self, sunk: Depth) -> Line {
+  require sunk <= @depth
+  claim never panics
+  claim @air + sunk <= result <= 13_600
+
   slope = @slope(sunk)
-  secant = slope.hypot(1.0)
-  wet_stretch = if slope == 0.0 { 1.0 } else { (secant + slope.asinh() / slope) / 2.0 }
-  (F64(@air) * secant + F64(sunk) * wet_stretch).round().to_int(0, 20_000)
-    else panic("the line reaches the bed in the highest flood")
+  secant = (1.0 + slope * slope).sqrt()
+  wet_stretch = if slope == 0.0 {
+    1.0
+  } else {
+    (secant + known_between(slope.asinh() / slope, 1.0 / secant, 1.0)) / 2.0
+  }
+
+  prove 1.0 <= secant <= 1.125
+  prove 0.999_999 <= wet_stretch <= 1.125
+  extra = F64(@air) * (secant - 1.0) + F64(sunk) * (wet_stretch - 1.0)
+  prove -0.1 <= extra <= 1_550.0
+  prove -0.5 <= extra.round() <= 1_600.0
+  @air + sunk + (extra.round().to_int(0, 1_600) else panic("drag takes only so much extra line"))
 }
 
 // How far below the surface the meter is, which is 0 in the air, with this much line out.
 pub fn Vertical.sunk_with(self, line: Line) -> Depth {
+  claim never panics
+  claim result <= @depth
+
   var low: Depth = 0, high: Depth = @depth
   while low < high {
     middle = (low + high + 1) / 2
@@ -44,7 +75,13 @@ pub fn Vertical.sunk_with(self, line: Line) -> Depth {
 
 // The water's speed in mm/s, `sunk` below the surface. It follows the one-sixth power law.
 pub fn Vertical.speed(self, sunk: Depth) -> Speed {
+  require sunk <= @depth
+  claim never panics
+
   height = F64(@depth - sunk) / F64(@depth)
-  (mean_speed(@depth) * 7.0 / 6.0 * height.pow(1.0 / 6.0) * 1000.0).round().to_int(0, 10_000)
-    else panic("the meter is between the bed and the surface")
+  profile = known_between(height.pow(1.0 / 6.0), 0.0, 1.0)
+  speed = mean_speed(@depth) * 7.0 / 6.0 * profile * 1000.0
+  prove 0.0 <= speed <= 4_000.0
+  prove 0.0 <= speed.round() <= 4_001.0
+  speed.round().to_int(0, 10_000) else panic("the meter is between the bed and the surface")
 }

@@ -19,3 +19,25 @@ test "slack line leaves the meter on the bed, where the water is still" {
   expect flood.sunk_with(20_000) == 10_000
   expect flood.speed(10_000) == 0
 }
+
+// The formulas with no bounds, and nothing shared with the code.
+fn bare_readings(air: Int, depth: Int, sunk: Int) -> (F64, F64, F64) {
+  mean = 0.7 * (F64(depth) / 1000.0).pow(2.0 / 3.0)
+  slope = 0.00475 * mean * mean * F64(sunk) / 1000.0
+  secant = slope.hypot(1.0)
+  wet_line = if sunk == 0 { 0.0 } else { F64(sunk) * (secant + slope.asinh() / slope) / 2.0 }
+  speed = mean * 7.0 / 6.0 * (F64(depth - sunk) / F64(depth)).pow(1.0 / 6.0)
+  (slope.atan().to_degrees() * 1000.0, F64(air) * secant + wet_line, speed * 1000.0)
+}
+
+test "at every depth, the bounds that the proofs use change no reading" {
+  for depth in 400..=10_000 {
+    vertical = Vertical { air: min(8_000, 12_000 - depth), depth }
+    for sunk in [0, 1, depth / 5, depth * 4 / 5, depth - 1, depth] {
+      (angle, line, speed) = bare_readings(vertical.air, depth, sunk)
+      expect (F64(vertical.angle(sunk)) - angle).abs() <= 0.500_001
+      expect (F64(vertical.line_for(sunk)) - line).abs() <= 0.500_001
+      expect (F64(vertical.speed(sunk)) - speed).abs() <= 0.500_001
+    }
+  }
+}

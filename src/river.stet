@@ -1,5 +1,6 @@
 // The made-up river: a bed between two upright banks, and the water that runs over it.
 import random
+import ./math_bounds { known_between }
 import ./units { Depth, Level, Position, Seconds, Width }
 
 // The bed is made of this many straight pieces, all equally wide.
@@ -69,6 +70,7 @@ pub fn River.tick(edit self) {
 
 pub fn River.depth_at(self, position: Position) -> Depth {
   require position <= @width
+  claim 400 <= result <= @level
 
   segment = min(position * bed_segments / @width, bed_segments - 1)
   along = position * bed_segments - segment * @width
@@ -77,7 +79,13 @@ pub fn River.depth_at(self, position: Position) -> Depth {
 }
 
 // The speed in m/s averaged from the surface to the bed, by Manning's formula.
-pub fn mean_speed(depth: Depth) -> F64 { 0.7 * (F64(depth) / 1000.0).pow(2.0 / 3.0) }
+pub fn mean_speed(depth: Depth) -> F64 {
+  claim if depth <= 10_000 { 0.0 <= result <= 3.27 }
+
+  // The curve lies under its tangent at 8 m.
+  meters = F64(depth) / 1000.0
+  0.7 * known_between(meters.pow(2.0 / 3.0), 0.0, (meters + 4.0) / 3.0)
+}
 
 // The flow that a perfect gauging would find.
 pub fn River.true_flow(self) -> Int {
