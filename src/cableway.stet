@@ -29,11 +29,26 @@ pub data Readings {
   touches_bed: Bool,  // the weight is on the bed, with no slack in the line
 }
 
+// How much line is out beyond what would just reach the water, if it hung straight.
+pub fn Readings.wet_line(self) -> Int { @line - (cable_height - @level) }
+
+// What the instruments can really show. On the bed the meter is well under water, and only deep
+// water drags the line far.
+pub spec fn Readings.are_possible(self) -> Bool {
+  @line <= 13_600
+    and @angle <= 30_000
+    and if @touches_bed {
+      @wet_line() >= 3_000 or @wet_line() >= 400 and @angle <= 9_000
+    }
+}
+
 pub type Cableway {
   pub readonly river: River,
   pub readonly position: Position = 0,
   pub readonly line: Line = 0,
 } where position <= river.width
+  claim @line <= 13_600
+
   // The trolley never travels with the meter underwater, whatever it's told and the river does.
   claim every method { travels_dry(old self, self) }
 
@@ -85,6 +100,8 @@ fn Cableway.line_to_bed(self) -> Line {
 }
 
 pub fn Cableway.readings(self) -> Readings {
+  claim result.are_possible()
+
   vertical = @vertical()
   sunk = vertical.sunk_with(@line)
   Readings {

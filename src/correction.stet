@@ -1,24 +1,79 @@
 // Works out how deep the meter is when the current drags the line. These are a hydrographer's
 // air-line and wet-line corrections, and they use nothing but what the instruments show.
 import ./cableway { Readings, cable_height }
+import ./math_bounds { known_between }
+
+// Each correction is a fraction, which is counted in this many parts.
+const whole = 1_000_000_000
 
 // How far the meter is below the surface. It's negative in the air.
 pub fn meter_depth(readings: Readings) -> Int {
+  proved require readings.angle <= 45_000
+  claim never panics
   claim -20_000 <= result <= 20_000
 
-  angle = (F64(readings.angle) / 1000.0).to_radians()
+  // A dragged line never makes the water seem deeper than a straight one would.
+  claim if readings.wet_line() >= 0 { result <= readings.wet_line() }
+
+  // The correction is small enough that a bed stays under water, and a setting within reach.
+  claim if readings.angle <= 30_000 { -700 <= readings.wet_line() - result <= 2_700 }
+  claim if readings.angle <= 9_000 { readings.wet_line() - result <= 300 }
+
+  if readings.angle == 0 { return readings.wet_line() }
+
+  radians = (F64(readings.angle) / 1000.0).to_radians()
+  prove 0.0 <= radians <= 0.785_5
+  prove if readings.angle <= 30_000 { radians <= 0.523_7 }
+  prove if readings.angle <= 9_000 { radians <= 0.157_1 }
+  cosine = cosine_of(radians)
+  bend = known_between(radians.sin().atanh() / radians.tan(), cosine, 1.0)
+  (of_air, of_wet) = parts_to_take_off(cosine, bend)
+  correction = (cable_height - readings.level) * of_air + readings.wet_line() * of_wet
+  readings.wet_line() - (correction + whole / 2).floor_div(whole)
+}
+
+fn cosine_of(radians: F64) -> F64 {
+  proved require 0.0 <= radians <= 0.785_5
+  claim 0.691 <= result <= 1.0
+  claim if radians <= 0.523_7 { result >= 0.862 }
+  claim if radians <= 0.157_1 { result >= 0.987 }
+
+  known_between(radians.cos(), 1.0 - radians * radians / 2.0, 1.0)
+}
+
+// The two corrections, as parts of the cable's height above the water and of the wet line.
+fn parts_to_take_off(cosine: F64, bend: F64) -> (Int, Int) {
+  proved require 0.691 <= cosine <= bend <= 1.0
+  claim never panics
+  claim 0 <= result.0 <= 450_000_000 and 0 <= result.1 <= 190_000_000
+  claim if cosine >= 0.862 { result.0 <= 162_000_000 and result.1 <= 76_000_000 }
+  claim if cosine >= 0.987 { result.0 <= 14_000_000 and result.1 <= 7_000_000 }
 
   // Above the water the line is straight, and slants at the angle that's read.
-  air_line = F64(cable_height - readings.level) / angle.cos()
-  wet_line = F64(readings.line) - air_line
+  line_per_air = 1.0 / cosine
 
   // Below it, the line is a parabola that bends until it's upright at the weight.
-  line_per_depth = if readings.angle == 0 {
-    1.0
-  } else {
-    (1.0 / angle.cos() + angle.sin().atanh() / angle.tan()) / 2.0
+  line_per_depth = (line_per_air + bend) / 2.0
+  prove 0.999_999_999_999 <= line_per_depth <= 1.225
+  of_air = (line_per_air - 1.0) / line_per_depth
+  of_wet = 1.0 - 1.0 / line_per_depth
+  prove 0.0 <= of_air <= 0.449
+  prove -1e-11 <= of_wet <= 0.189
+  prove if cosine >= 0.862 { of_air <= 0.161 and of_wet <= 0.075 }
+  prove if cosine >= 0.987 { of_air <= 0.013_5 and of_wet <= 0.006_8 }
+  prove if cosine >= 0.862 {
+    F64(parts(of_air)) <= 1.615e8 and F64(parts(of_wet)) <= 7.55e7
   }
 
-  (wet_line / line_per_depth).round().to_int(-20_000, 20_000)
-    else panic("the meter is within a line's length of the surface")
+  prove if cosine >= 0.987 { F64(parts(of_air)) <= 1.36e7 and F64(parts(of_wet)) <= 6.9e6 }
+  (parts(of_air), parts(of_wet))
+}
+
+fn parts(fraction: F64) -> Int {
+  proved require -1e-11 <= fraction <= 0.449
+  claim never panics
+  claim (F64(result) - fraction * F64(whole)).abs() <= 1.0
+
+  prove -0.5 <= (fraction * F64(whole)).round() <= 4.5e8
+  (fraction * F64(whole)).round().to_int(0, whole) else panic("a correction is a fraction")
 }

@@ -1,4 +1,5 @@
 import ./cableway { Cableway }
+import ./drag { Vertical }
 import ./river { River }
 import ./units { Level, Position }
 
@@ -21,6 +22,28 @@ test "it agrees with a line that's added up a millimeter at a time" {
 
   length = line.round().to_int() else panic("it's finite")
   expect meter_depth(reading(9_000, length, degrees)) == 8_000
+}
+
+test "at every angle, the bounds that the proofs use change no depth" {
+  for angle in 1..=45_000 {
+    radians = (F64(angle) / 1000.0).to_radians()
+    line_per_depth = (1.0 / radians.cos() + radians.sin().atanh() / radians.tan()) / 2.0
+    for (level, line) in [(4_000, 0), (4_000, 20_000), (10_000, 13_000)] {
+      bare = (F64(line) - F64(12_000 - level) / radians.cos()) / line_per_depth
+      corrected = meter_depth(Readings { ..reading(level, line, 0), angle })
+      expect (F64(corrected) - bare).abs() <= 0.500_1
+    }
+  }
+}
+
+test "every depth is found within 1 mm, over the highest and the lowest bed that it can have" {
+  for depth in 400..=10_000 {
+    for level in [max(depth, 4_000), min(depth + 3_600, 10_000)] {
+      vertical = Vertical { air: 12_000 - level, depth }
+      on_bed = reading(level, vertical.line_for(depth), 0)
+      expect (meter_depth(Readings { ..on_bed, angle: vertical.angle(depth) }) - depth).abs() <= 1
+    }
+  }
 }
 
 test "the corrected depth is within 1 mm of the real one, and never more than the line shows" (

@@ -65,6 +65,7 @@ pub spec fn Crossing.ends_in(self, gauging: Gauging) -> Bool {
 
 // Decides what to do in the next second.
 pub fn Crossing.advance(edit self, readings: Readings) -> Step {
+  proved require readings.are_possible()
   claim @width == old @width and @plan == old @plan and identical(@rise, old @rise)
   claim if result is :done(gauging) { (old self).ends_in(gauging) }
 

@@ -22,6 +22,7 @@ pub type Sounder {
   bottom: Bottom? = none,
   speeds: List<Speed> = [],
 }
+  claim if @bottom is some(bottom) { bottom.depth <= bottom.level + 1_600 }
 
 pub type Step = move(Motion) | done(Sounding)
 
@@ -34,6 +35,8 @@ fn settings(depth: Depth) -> List<Int> {
 
 // Decides what to do in the next second.
 pub fn Sounder.advance(edit self, readings: Readings) -> Step {
+  proved require readings.are_possible()
+  claim never panics
   claim @position == old @position
   claim if result is :move(:travel(to)) { to == @position }
   claim if result is :done(sounding) { sounding.position == @position }

@@ -214,6 +214,8 @@ pub fn State.stop(edit self, edit tx: Tx) {
 
 // Lets one second pass. With nothing to do, the machine keeps the meter clear of the water.
 pub fn State.tick(edit self, edit tx: Tx) {
+  // A panic here would end the server for every caller.
+  claim never panics except [out_of_seconds]
   claim @time == old @time + 1
 
   // The trolley moves only for the job, and only toward the place that it's sounding.
@@ -235,8 +237,11 @@ pub fn State.tick(edit self, edit tx: Tx) {
   motion = @advance_job(edit tx) else :lift
   @cableway.tick(motion)
   note_level(edit @job, @cableway.river.level)
-  @time += 1
+  @time = @time.checked_add(1) else out_of_seconds()
 }
+
+// At the fastest pace, that's after 80 million years.
+fn out_of_seconds() -> never { panic("the clock has run out of seconds") }
 
 fn State.advance_job(edit self, edit tx: Tx) -> Motion? {
   edit job = @job else return none
