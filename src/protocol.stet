@@ -113,6 +113,8 @@ fn gauging_reply(gauging: Gauging) -> Text {
 }
 
 pub fn status_reply(state: State) -> Text {
+  claim never panics
+
   readings = state.cableway.readings()
   machine = if state.is_busy() { "busy" } else { "idle" }
   meter = if readings.speed is none { "dry" } else { "wet" }

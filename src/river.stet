@@ -89,12 +89,19 @@ pub fn mean_speed(depth: Depth) -> F64 {
 
 // The flow that a perfect gauging would find.
 pub fn River.true_flow(self) -> Int {
+  claim never panics
+
   slices = 2_000
   var sum = 0.0
   for slice in 0..slices {
+    invariant 0.0 <= sum <= F64(slice) * 40_000.0
+
     depth = @depth_at(@width * (2 * slice + 1) / (2 * slices))
     sum += F64(depth) * mean_speed(depth)
   }
 
-  (sum / F64(slices) * F64(@width) / 1000.0).round().to_int() else panic("the flow is finite")
+  flow = sum / F64(slices) * F64(@width) / 1000.0
+  prove 0.0 <= flow <= 1e8
+  prove 0.0 <= flow.round() <= 2e8
+  flow.round().to_int() else panic("the flow is finite")
 }
