@@ -1,6 +1,8 @@
 // These tests run the real main on a simulated network and clock.
 import tasks
 import server/scenarios { checkpoint, close, send_sigterm, wait, write_bytes, write_bytes_until }
+import ./gauging { Limits }
+import ./units { Level }
 
 fn with_server(scenario: fn()) {
   scenarios.run(main, settings: ["--listen", "127.0.0.1:8090"], scenario)
@@ -27,6 +29,50 @@ fn number(reply: Str, name: Str) -> F64 {
   value = reply.words().filter_map(word => word.strip_prefix("{name}=")).first()
     else panic("no {name} in {reply}")
   value.to_float() else panic("{name} isn't a number in {reply}")
+}
+
+fn thousandths(reply: Str, name: Str) -> Int {
+  (number(reply, name) * 1000.0).round().to_int() else panic("{name} is finite")
+}
+
+fn measurements(reply: Str, kind: Str) -> List<(Int, Int, Int)> {
+  reply.lines().filter(line => line.starts_with(kind)).map(line => {
+    (thousandths(line, "position"), thousandths(line, "depth"), thousandths(line, "speed"))
+  })
+}
+
+// Works a crossing of the 60 m river out again from the words that its caller was sent, as field
+// software would. The limits are in thousandths of a percent and in mm.
+fn expect_consistent_report(reply: Str, share_limit: Int, rise_limit: Int) {
+  expect measurements(reply, "STRIP ") == measurements(reply, "SOUNDING ").sorted()
+
+  strips = reply.lines().filter(line => line.starts_with("STRIP "))
+  total = reply.lines().last() else panic("there's no reply")
+  flow = thousandths(total, "flow")
+  expect thousandths(total, "strips") == strips.size * 1_000
+  expect flow == strips.sum(strip => thousandths(strip, "flow"))
+
+  var covered = 0
+  for strip in strips {
+    expect thousandths(strip, "from") == covered
+    expect covered < thousandths(strip, "position") <= thousandths(strip, "to")
+    covered = thousandths(strip, "to")
+
+    area = (number(strip, "to") - number(strip, "from")) * number(strip, "depth")
+    expect (number(strip, "flow") - area * number(strip, "speed")).abs() <= 0.000_501
+    expect thousandths(strip, "share") == (thousandths(strip, "flow") * 100_000).ceil_div(flow)
+  }
+
+  expect covered == 60_000
+
+  has_risen = thousandths(total, "rise") > rise_limit
+  is_coarse = strips.any(strip => thousandths(strip, "share") > share_limit)
+  expect total.cut_text(" verdict=").1 == match (has_risen, is_coarse) {
+    (false, false) => "good"
+    (true, false) => "doubtful doubts=rise"
+    (false, true) => "doubtful doubts=share"
+    (true, true) => "doubtful doubts=rise,share"
+  }
 }
 
 test "TRUTH gives the river's real flow" with scenarios {
@@ -154,6 +200,80 @@ test "another caller's surge is noticed, however brief" with scenarios {
     expect send("b", "RIVER 5.151 0\nRIVER 5 0\n") == "OK\nOK\n"
     expect ask("a", "")
       .ends_with(" first-level=5.000 last-level=5.000 rise=0.151 verdict=doubtful doubts=rise\n")
+  })
+}
+
+type FewSoundings = Int where 3 <= it <= 6
+type Jumps = List<Level> where it.size <= 4
+
+test "a crossing's report agrees with its soundings, its limits and the river's jumps" (
+  first: FewSoundings,
+  extra: FewSoundings,
+  limits: Limits,
+  jumps: Jumps,
+) with scenarios {
+  with_server(() => {
+    options = "share={F64(limits.share) / 1000.0} rise={F64(limits.rise) / 1000.0}"
+    var reply = send("a", "CROSS first={first} extra={extra} {options}\n")
+    for level in jumps {
+      expect send("b", "RIVER {F64(level) / 1000.0} 0\n") == "OK\n"
+    }
+
+    reply.add(ask("a", ""))
+    expect_consistent_report(reply, limits.share, limits.rise)
+
+    strips = measurements(reply, "STRIP ").size
+    expect first <= strips <= first + extra
+    if reply.ends_with("share\n") { expect strips == first + extra }
+
+    var levels: List<Int> = [5_000], rise = 0
+    for level in jumps {
+      for earlier in levels { rise = max(rise, level - earlier) }
+      levels.push(level)
+    }
+
+    expect thousandths(reply, "rise") == rise
+    expect thousandths(reply, "first-level") == 5_000
+    expect thousandths(reply, "last-level") == levels.last()
+  })
+}
+
+test "callers that compete for the machine each get the crossing that they'd get alone"
+    with scenarios {
+  with_server(() => {
+    orders = List.filled_by(3, i => "CROSS first={i + 1} share=100\n")
+    alone = orders.map(order => ask("alone", order))
+    together = simulate(only: [], () => tasks.map_index(3, i => {
+      loop {
+        reply = ask("caller-{i}", orders[i])
+        if reply != "ERR busy\n" { return reply }
+      }
+    }))
+
+    expect together == alone
+  })
+}
+
+test "a stopped caller that hangs up takes nothing from the next order" with scenarios {
+  with_server(() => {
+    _ = send("a", "CROSS\n")
+    var reply = send("b", "STOP\nCROSS first=2 share=100\n")
+    close("a")
+    reply.add(ask("b", ""))
+    expect reply.starts_with("OK\n") and measurements(reply, "SOUNDING ").size == 2
+    expect_consistent_report(reply, 100_000, 150)
+  })
+}
+
+test "STOP leaves the trolley where it is, with the meter still down" with scenarios {
+  with_server(() => {
+    expect send("a", "SOUND 20\n") == ""
+    stopped = send("b", "STOP\nSTATUS\n")
+    expect stopped.contains("machine=idle") and stopped.contains("meter=wet")
+    expect number(stopped, "position") == 20.0
+
+    wait(1s)
+    expect number(send("b", "STATUS\n"), "position") == 20.0
   })
 }
 

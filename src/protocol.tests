@@ -11,6 +11,16 @@ test "a crossing's options come in any order" {
     == :order(:cross(Plan { first: 7, extra: 0, limits: Limits { share: 2_500, rise: 200 } }))
 }
 
+test "any plan is read just as its caller wrote it" (plan: Plan) {
+  limits = "share={F64(plan.limits.share) / 1000.0} rise={F64(plan.limits.rise) / 1000.0}"
+  expect parse("CROSS first={plan.first} extra={plan.extra} {limits}") == :order(:cross(plan))
+}
+
+test "options that are left out have the defaults in README.md" {
+  expect parse("CROSS")
+    == :order(:cross(Plan { first: 20, extra: 30, limits: Limits { share: 10_000, rise: 150 } }))
+}
+
 test "a command with bad arguments is refused" {
   line = each(
     "STATUS now",
