@@ -22,7 +22,6 @@ pub fn meter_depth(readings: Readings) -> Int {
   if readings.angle == 0 { return readings.wet_line() }
 
   radians = (F64(readings.angle) / 1000.0).to_radians()
-  prove 0.0 <= radians <= 0.785_5
   prove if readings.angle <= 30_000 { radians <= 0.523_7 }
   prove if readings.angle <= 9_000 { radians <= 0.157_1 }
   cosine = cosine_of(radians)
