@@ -80,6 +80,15 @@ pub fn Gauging.place_to_add(self) -> Position? {
   claim if result is none { @is_as_fine_as_can_be() }
 
   heaviest = try @strips.max_by(strip => strip.flow)
+
+  // This keeps the proof quick: each sounding is beyond all the strips that come before its own.
+  prove every j in 0..@strips.size {
+    every i in 0..j {
+      @strips[i].to <= @strips[j].from
+        and @strips[i].sounding.position < @strips[j].sounding.position
+    }
+  }
+
   if @share(heaviest) > @limits.share { heaviest.place_to_split(@width) } else { none }
 }
 
