@@ -21,6 +21,9 @@ pub fn handle_connection(edit connection: listener.Connection) {
     last protocol.parse returned command and command is :order(order) and order == placed
   }
 
+  // Nothing but a STOP stops the machine, however a connection ends.
+  claim before State.stop { last protocol.parse returned :stop }
+
   loop {
     connection.mark_idle()
     line = connection.read_line(max_line_size)
