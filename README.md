@@ -61,21 +61,46 @@ server stops. The connection is closed after `ERR unknown-command`, `ERR too-lon
 and `ERR full` (too many callers), and after a minute's silence between commands.
 
 ## What's proved
+Of the gauging that a crossing hands over:
 - The strips cover the river's width exactly, with no gap or overlap, and each holds its sounding.
-- In any second in which the trolley moves, the meter is above the water from start to end,
-  whatever the machine is told and the river does.
-- A gauging is doubtful exactly when the river's greatest rise, or one strip's share, is over the
-  caller's limit. That rise is the greatest from any level during the crossing to any later one.
-- Each strip's flow is its width times its depth times its speed, and the total is their sum.
-- A crossing takes no more soundings than it's allowed. It ends with too large a share only when
-  it has used them all, or an overloaded strip is under 3 mm wide.
-- A new order never displaces one that's under way, and a caller that leaves doesn't end another's.
-- No index or whole-number arithmetic in this code can fail, short of a 64-bit counter running out.
+- They're made of just the soundings that were reported during that crossing, one strip for each.
+- Each strip's flow is its width times its depth times its speed, to the nearest liter a second, and
+  the total is their sum.
+- It's doubtful exactly when the river's greatest rise, or one strip's share, is over the limit in
+  the caller's order. That rise is the greatest from any level since the order to any later one.
+- It has at least `first` soundings, and at most `extra` more. It has too large a share only when it
+  has used them all, or an overloaded strip is under 3 mm wide.
 
-**Checked at run time:** that the floating-point physics stays in range, as in "the line reaches
-the bed", and that an order's news has somewhere to go. A failure there would end the server.
+Of the machine, whatever the callers and the river do:
+- In any second in which the trolley moves, the meter is above the water from start to end. No
+  command makes the trolley or the meter jump.
+- An idle machine takes any valid order, and a new order never displaces one that's under way. The
+  trolley moves only toward the place that this order is sounding, and a sounding is reported only
+  with the trolley at its place.
+- An order ends only with its result, a `STOP`, or the withdrawal of its own caller.
+- An order's soundings and result are queued for that order alone, and a connection reads only the
+  queue of the order that it placed.
+- The drag correction never gives more depth than the line would show if it hung straight.
+- No simulated second can panic: the physics stays in range, and an order's news has somewhere to
+  go. Nor can any index or whole-number arithmetic in this code fail. Both hold until a 64-bit
+  counter runs out.
+
+**Where the proofs stop:**
+- They start from a command once it's parsed, and end where a result is put into words and sent.
+- The rules about the machine hold for each public method of `State`, including any that's added
+  later. Code that replaced the whole state, or a function in src/state.stet that edited it without
+  calling such a method, would go around them. There is none.
+- The prover can't follow `pow`, `cos`, `atan` and the like, so the code holds their answers between
+  bounds that mathematics gives (src/math_bounds.stet). That those bounds change no reading is only
+  tested.
+- Which order a connection withdraws isn't proved for one that's ended by a panic or by its limit on
+  memory or time. Running out of memory isn't covered at all.
+
+**Checked at run time:** that the made-up bed is in range, once, before the server listens; and that
+an order's queue is still there when its caller reads it, where a failure would end just that
+connection.
 
 **Only tested:** the accuracy (in a steady river, depth within 1 mm and speed within 1%, and the
 usual crossing within 3% of the true flow on the beds that were tried), where soundings are added,
-that orders finish, that each caller gets its own results, reading commands and wording replies,
-the clock, hang-ups and shutdown.
+that orders finish, reading commands, wording replies and sending each one, the clock's pace,
+noticing hang-ups, and shutdown.
