@@ -297,6 +297,14 @@ test "a shutdown ends the order that's under way" with scenarios {
   })
 }
 
+test "a shutdown answers the orders that are waiting behind it" with scenarios {
+  with_server(() => {
+    expect send("a", "SOUND 60\n".repeat(20)) == ""
+    send_sigterm()
+    expect send("a", "") == "ERR shutdown\n".repeat(20)
+  })
+}
+
 test "a bad argument keeps the connection, and anything but a command closes it" with scenarios {
   with_server(() => {
     expect send("a", "TRUTH now\n") == "ERR bad-argument usage: TRUTH\n"
