@@ -305,6 +305,34 @@ test "a shutdown answers the orders that are waiting behind it" with scenarios {
   })
 }
 
+table Waiting | line: Str    | reply_start: Str {
+  sound       | "SOUND 60"   | "ERR shutdown"
+  cross       | "CROSS"      | "ERR shutdown"
+  status      | "STATUS"     | "OK time="
+  truth       | "TRUTH"      | "OK level="
+  river       | "RIVER 9 60" | "OK"
+  stop        | "STOP"       | "OK"
+  mistake     | "SOUND"      | "ERR bad-argument"
+}
+
+type Backlog = List<Waiting> where it.size <= 30
+
+test "a shutdown is prompt, and answers every command that has arrived" (backlog: Backlog)
+    with scenarios {
+  with_server(() => {
+    commands = [Waiting.sound] + backlog
+    expect send("a", commands.map(command => "{command.line}\n").join("")) == ""
+    since = checkpoint()
+    send_sigterm()
+    expect since.exit_codes() == [0]
+    expect checkpoint().at - since.at < 1000
+
+    replies = send("a", "")
+    expect replies.lines().size == commands.size
+    for i, reply in replies.lines() { expect reply.starts_with(commands[i].reply_start) }
+  })
+}
+
 test "a bad argument keeps the connection, and anything but a command closes it" with scenarios {
   with_server(() => {
     expect send("a", "TRUTH now\n") == "ERR bad-argument usage: TRUTH\n"

@@ -81,6 +81,9 @@ fn run_order(edit connection: listener.Connection, order: Order) {
   claim if succeeds { withdraws_its_own() }
   claim if fails { withdraws_its_own() }
 
+  // No work starts once the server is stopping.
+  claim before State.place { last listener.is_stopping returned false }
+
   id = place(order) catch refusal { return connection.send(protocol.refusal_reply(refusal)) }
 
   _placed = Placed { order: id }
