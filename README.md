@@ -56,9 +56,10 @@ or `rise,share`.
 
 There is one machine, and an order gets `ERR busy` while another is under way. A connection's
 commands are answered one after another, so use a second connection to watch, stop or flood an
-order. `ERR bad-argument` comes with the command's usage, and `ERR shutdown` ends an order when the
-server stops. The connection is closed after `ERR unknown-command`, `ERR too-long` (over 256 bytes)
-and `ERR full` (too many callers), and after a minute's silence between commands.
+order. `ERR bad-argument` comes with the command's usage. When the server stops, the order that's
+under way and any that are waiting behind it get `ERR shutdown`. The connection is closed after
+`ERR unknown-command`, `ERR too-long` (over 256 bytes) and `ERR full` (too many callers), and after
+a minute's silence between commands.
 
 ## What's proved
 Of the gauging that a crossing hands over:

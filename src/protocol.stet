@@ -69,6 +69,8 @@ pub fn parse_error_reply(error: ParseError) -> Text {
   }
 }
 
+pub const shutdown_reply = "ERR shutdown\n"
+
 pub fn refusal_reply(refusal: Refusal) -> Text {
   match refusal {
     :busy => "ERR busy\n"

@@ -84,6 +84,7 @@ fn run_order(edit connection: listener.Connection, order: Order) {
   // No work starts once the server is stopping.
   claim before State.place { last listener.is_stopping returned false }
 
+  if listener.is_stopping() { return connection.send(protocol.shutdown_reply) }
   id = place(order) catch refusal { return connection.send(protocol.refusal_reply(refusal)) }
 
   _placed = Placed { order: id }
@@ -120,7 +121,7 @@ fn send_news(edit connection: listener.Connection, id: OrderId) {
       if news is not :progress(_) { return }
     }
 
-    if listener.is_stopping() { return connection.send("ERR shutdown\n") }
+    if listener.is_stopping() { return connection.send(protocol.shutdown_reply) }
   }
 }
 
