@@ -1,9 +1,9 @@
 // Takes a full crossing: a row of soundings from bank to bank, while watching the river's level.
 import ./cableway { Motion, Readings }
-import ./gauging { Gauging, Limits }
+import ./gauging { Gauging, Limits, is_overloaded_at }
 import ./rise { Rise }
 import ./sounding { Sounder, Sounding }
-import ./strips { are_in_order }
+import ./strips { are_in_order, divide }
 import ./units { Level, Position, Width }
 
 pub type SoundingCount = Int where 1 <= it <= 500
@@ -27,6 +27,11 @@ pub type Crossing {
     @soundings.all(taken => taken.position < first_position(@width, @plan, @soundings.size))
   }
   claim if @sounder is some(sounder) { may_sound(@soundings, @width, @plan, sounder.position) }
+
+  // After those, it sounds only where too much water is unmeasured, by the caller's own limit.
+  claim if @sounder is some(sounder) and @soundings.size >= @plan.first {
+    is_overloaded_at(divide(@soundings, @width), @plan.limits.share, sounder.position)
+  }
 
 spec fn may_sound(soundings: [Sounding], width: Width, plan: Plan, position: Int) -> Bool {
   0 < position < width
@@ -76,7 +81,9 @@ pub fn Crossing.advance(edit self, readings: Readings) -> Step {
   }
 
   claim if result is :move(:travel(to)) { to <= @width and @sounder?.position == to }
-  claim if result is :sounded(sounding) { sounding.position == readings.position }
+  claim if result is :sounded(sounding) {
+    sounding.position == readings.position and old @sounder?.position == sounding.position
+  }
 
   if @sounder is none {
     @sounder = @next_position().map(position => Sounder(position))
@@ -113,6 +120,9 @@ fn Crossing.next_position(self) -> Position? {
 // The middle of one of `plan.first` equal strips.
 fn first_position(width: Width, plan: Plan, index: Int) -> Position {
   require 0 <= index < plan.first
+
+  // No part of the river is left out.
+  claim index * width < result * plan.first < (index + 1) * width
 
   width * (2 * index + 1) / (2 * plan.first)
 }

@@ -77,6 +77,7 @@ pub fn Gauging.place_to_add(self) -> Position? {
     0 < place < @width and @strips.all(strip => strip.sounding.position != place)
   }
 
+  claim if result is some(place) { is_overloaded_at(@strips, @limits.share, place) }
   claim if result is none { @is_as_fine_as_can_be() }
 
   heaviest = try @strips.max_by(strip => strip.flow)
@@ -90,6 +91,12 @@ pub fn Gauging.place_to_add(self) -> Position? {
   }
 
   if @share(heaviest) > @limits.share { heaviest.place_to_split(@width) } else { none }
+}
+
+// The place is in a strip that carries too large a share, or on its edge.
+pub spec fn is_overloaded_at(strips: [Strip], limit: ShareLimit, place: Int) -> Bool {
+  flow = strips.sum(strip => strip.flow)
+  strips.any(strip => strip.from <= place <= strip.to and strip.flow * 100_000 > limit * flow)
 }
 
 // No strip carries too large a share, or else one that does has no room for another sounding.

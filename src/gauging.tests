@@ -24,6 +24,11 @@ test "a millimeter or a liter more makes it doubtful" {
   expect ten_strips(1_001, 151).doubts() == [:rise, :share]
 }
 
+test "a sounding is added only once a strip is over the limit" {
+  expect ten_strips(1_000, 0).place_to_add() is none
+  expect ten_strips(1_001, 0).place_to_add() == 250
+}
+
 test "a falling river isn't doubtful" { expect ten_strips(1_000, -1_000).doubts() == [] }
 
 test "in still water no strip has a share" {
