@@ -101,6 +101,10 @@ fn Cableway.line_to_bed(self) -> Line {
 
 pub fn Cableway.readings(self) -> Readings {
   claim result.are_possible()
+  claim result.level == @river.level and result.position == @position and result.line == @line
+
+  // The meter is called dry just when the trolley's rule takes it to be.
+  claim (result.speed is none) == is_dry(self)
 
   vertical = @vertical()
   sunk = vertical.sunk_with(@line)

@@ -33,6 +33,18 @@ fn settings(depth: Depth) -> List<Int> {
   if depth < 750 { [6] } else { [8, 2] }
 }
 
+spec fn is_read_from(bottom: Bottom, readings: Readings) -> Bool {
+  readings.touches_bed
+    and bottom.level == readings.level
+    and bottom.line == readings.line
+    and bottom.angle == readings.angle
+}
+
+// To the nearest mm/s.
+spec fn is_average(speed: Speed, speeds: [Speed]) -> Bool {
+  speeds.size > 0 and 2 * (speed * speeds.size - speeds.sum()).abs() <= speeds.size
+}
+
 // Decides what to do in the next second.
 pub fn Sounder.advance(edit self, readings: Readings) -> Step {
   proved require readings.are_possible()
@@ -43,6 +55,20 @@ pub fn Sounder.advance(edit self, readings: Readings) -> Step {
 
   // It measures nothing until the trolley is at its place.
   claim if readings.position != @position { result is :move(:travel(_)) and self == old self }
+
+  // The depth is read once, with the weight on the bed, and is corrected for drag.
+  claim if @bottom != old @bottom {
+    old @bottom is none
+      and @bottom is some(found)
+      and is_read_from(found, readings)
+      and found.depth == meter_depth(readings)
+  }
+
+  // It reports that depth, and the average of speeds that the meter really showed.
+  claim @speeds == old @speeds or readings.speed is some(shown) and @speeds == old @speeds + [shown]
+  claim if result is :done(sounding) {
+    @bottom == sounding.bottom and is_average(sounding.speed, @speeds)
+  }
 
   if readings.position != @position { return :move(:travel(@position)) }
 
