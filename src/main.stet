@@ -17,8 +17,9 @@ claim never uses State.take_news except [talk.run_order]
 claim never uses protocol.news_reply except [talk.run_order]
 claim never uses State.withdraw except [talk.run_order]
 
-// Only a caller stops the machine, and only the clock lets time pass.
+// Only a caller stops the machine or changes the river, and only the clock lets time pass.
 claim never uses State.stop except [talk.handle_connection]
+claim never uses State.change_river except [talk.handle_connection]
 claim never uses State.tick except [clock.run]
 
 const first_level = 5_000

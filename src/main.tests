@@ -104,6 +104,19 @@ test "a minute passes each second, and every caller sees the flood" with scenari
   })
 }
 
+test "the slowest flood keeps its pace through an order and a STOP" with scenarios {
+  scenarios.run(main, settings: ["--listen", "127.0.0.1:8090", "--pace", "3600"], () => {
+    start = send("a", "RIVER 10 604800\nSTATUS\n")
+    expect ask("a", "SOUND 1\n").starts_with("OK ")
+    expect send("b", "STOP\n") == "OK\n"
+    wait(5s)
+
+    status = send("b", "STATUS\n")
+    seconds = (thousandths(status, "time") - thousandths(start, "time")) / 1_000
+    expect thousandths(status, "level") == 5_000 + 5_000 * seconds / 604_800
+  })
+}
+
 test "the clock keeps its pace, however slow or fast" with scenarios {
   pace = each(1, 77, 3_600)
   scenarios.run(main, settings: ["--listen", "127.0.0.1:8090", "--pace", "{pace}"], () => {

@@ -50,6 +50,15 @@ fn make_bed(seed: Int) -> List<BedHeight> {
 
 fn bell(x: F64, center: F64, spread: F64) -> F64 { (-((x - center) / spread).powi(2)).exp() }
 
+// The water will be at `level` after this many more seconds, and will then stay there.
+pub spec fn River.heads_for(self, level: Level, seconds: Seconds) -> Bool {
+  if @ramp is some(ramp) {
+    ramp.to == level and ramp.duration - ramp.elapsed == seconds
+  } else {
+    @level == level and seconds == 0
+  }
+}
+
 // Sends the water steadily from where it is to `level`, in place of any earlier change.
 pub fn River.head_for(edit self, level: Level, duration: Seconds) {
   if duration == 0 {

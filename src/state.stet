@@ -60,6 +60,9 @@ pub type State {
       and (@cableway.line - old @cableway.line).abs() <= 500 * seconds
   }
 
+  // Orders come and go without touching the river, or a flood that's on its way.
+  claim every pub method except [change_river, tick] { @cableway.river == old @cableway.river }
+
   // Only `place` starts work, and from then on it's the same caller's work until it ends.
   claim every pub method except [place] {
     if @job is some(after) {
@@ -151,6 +154,9 @@ pub fn new(take river: River) -> SharedState<State> {
 pub fn State.is_busy(self) -> Bool { @job is not none }
 
 pub fn State.change_river(edit self, level: Level, duration: Seconds) {
+  claim @cableway.river.heads_for(level, duration)
+  claim if duration > 0 { @cableway.river.level == old @cableway.river.level }
+
   @cableway.change_river(level, duration)
   note_level(edit @job, @cableway.river.level)
 }

@@ -24,6 +24,11 @@ pub fn handle_connection(edit connection: listener.Connection) {
   // Nothing but a STOP stops the machine, however a connection ends.
   claim before State.stop { last protocol.parse returned :stop }
 
+  // The river is sent only where a RIVER command says.
+  claim before State.change_river(_, level, duration) {
+    last protocol.parse returned command and command == :river(level, duration)
+  }
+
   loop {
     connection.mark_idle()
     line = connection.read_line(max_line_size)
