@@ -3,6 +3,7 @@ must only panic explicitly
 
 import cli
 import net
+import shared_state
 import tasks
 import server/listener
 import ./clock
@@ -10,6 +11,16 @@ import ./protocol
 import ./river { River }
 import ./state { Shared, State }
 import ./talk
+
+// State's claims are about its methods, so only functions that just call one may edit it.
+claim never uses shared_state.change except [
+  talk.change_river,
+  talk.stop,
+  talk.take_news,
+  talk.place,
+  talk.withdraw,
+  clock.run,
+]
 
 // There's no other way to place an order, to withdraw one, or to read or word its news.
 claim never uses State.place except [talk.run_order]

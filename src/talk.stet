@@ -4,7 +4,8 @@ import shared_state
 import tasks
 import server/listener
 import ./protocol { Command }
-import ./state { Order, OrderId, Shared, State, news_for }
+import ./state { News, Order, OrderId, Shared, State, news_for }
+import ./units { Level, Seconds }
 
 const max_line_size = 256
 
@@ -52,15 +53,29 @@ fn run_command(edit connection: listener.Connection, command: Command) {
       connection.send(protocol.truth_reply(river))
     }
     :river(level, duration) => {
-      shared_state.change(Shared, (state, _) => state.change_river(level, duration))
+      change_river(level, duration)
       connection.send("OK\n")
     }
     :stop => {
-      shared_state.change(Shared, (state, tx) => state.stop(edit tx))
+      stop()
       connection.send("OK\n")
     }
     :order(order) => run_order(edit connection, order)
   }
+}
+
+fn change_river(level: Level, duration: Seconds) {
+  shared_state.change(Shared, (state, _) => state.change_river(level, duration))
+}
+
+fn stop() {
+  shared_state.change(Shared, (state, tx) => state.stop(edit tx))
+}
+
+fn take_news(order: OrderId) -> List<News> {
+  claim last State.take_news returned taken and identical(taken, result)
+
+  shared_state.change(Shared, (state, _) => state.take_news(order))
 }
 
 fn place(order: Order) -> OrderId {
@@ -121,7 +136,7 @@ fn send_news(edit connection: listener.Connection, id: OrderId) {
       () => shared_state.read(Shared, state => state.has_news(id)),
     )
 
-    for news in shared_state.change(Shared, (state, _) => state.take_news(id)) {
+    for news in take_news(id) {
       connection.send(protocol.news_reply(news))
       if news is not :progress(_) { return }
     }
