@@ -1,5 +1,7 @@
 // Tries the built server on real sockets: the largest crossing in the highest flood, with a crowd
-// of other callers. The program's path is in PROGRAM, and a free port in PORT.
+// of other callers, and then more callers than fit. The program's path is in PROGRAM, and a free
+// port in PORT.
+import error
 import exec
 import net
 import settings
@@ -26,17 +28,7 @@ fn number(line: Str, name: Str) -> Int {
   (Thousandths.read(value) else panic("{name} isn't a number in {line}")).units
 }
 
-fn main() {
-  program = Env.get("PROGRAM") else panic("PROGRAM isn't set")
-  port = settings.port("PORT") else panic("PORT isn't set")
-  arguments: List<Text> = ["--listen", "127.0.0.1:{port}", "--width", "1000", "--pace", "3600"]
-  :started(server) = exec.start(exec.any_program(program, arguments), exec.Start {
-    output: :pipe,
-    error: :inherit,
-  }) else panic("the server didn't start")
-
-  if Exec.stream(server, :output)?.next() is none { panic("the server didn't start") }
-
+fn cross_in_a_crowd(port: net.Port) {
   true_flow = number(read_lines(call(port, "RIVER 10 0\nTRUTH\n"))[1], "flow")
   crossing = call(port, "CROSS first=500 extra=500 share=1\n")
   while not read_lines(call(port, "STATUS\n"))[0].contains("machine=busy") {}
@@ -61,6 +53,42 @@ fn main() {
   if number(total, "flow") != flow { panic("the total isn't the sum of the strips") }
   if (flow - true_flow).abs() * 100 > true_flow { panic("the flow is more than 1% out") }
   if not total.ends_with(" verdict=good") { panic("a steady river was doubted") }
+}
 
+fn fill_up(port: net.Port, max_files: Int) {
+  var seated = List<net.Conn>()
+  loop {
+    caller = net.connect("127.0.0.1", port)
+    caller.add("STOP\n")
+    reply = (caller.next() else panic("a caller got no reply")).utf8_lossy()
+    if reply == "ERR full\n" { break }
+    if reply != "OK\n" or seated.size == max_files { panic("expected ERR full, not {reply}") }
+    seated.push(caller)
+  }
+
+  seated[0].add("SOUND 1\n")
+  _ = Net.shutdown(seated[0])
+  if not read_lines(seated[0])[0].starts_with("OK position=1.000 ") {
+    panic("a full server didn't serve a caller that it had")
+  }
+}
+
+fn with_server(port: net.Port, max_files: Int, trial: fn() fails error.Error) {
+  program = Env.get("PROGRAM") else panic("PROGRAM isn't set")
+  flags = "--listen 127.0.0.1:{port} --width 1000 --pace 3600"
+  arguments: List<Text> = ["-c", "ulimit -n {max_files} && exec \"$0\" {flags}", "{program}"]
+  :started(server) = exec.start(exec.any_program("sh", arguments), exec.Start {
+    output: :pipe,
+    error: :inherit,
+  }) else panic("the server didn't start")
+
+  if Exec.stream(server, :output)?.next() is none { panic("the server didn't start") }
+  trial()
   if exec.stop(server, :term, 10s) is not :exited(0) { panic("the server didn't stop cleanly") }
+}
+
+fn main() {
+  port = settings.port("PORT") else panic("PORT isn't set")
+  with_server(port, 1_024, () => cross_in_a_crowd(port))
+  with_server(port, 128, () => fill_up(port, 128))
 }
