@@ -82,7 +82,7 @@ pub fn Crossing.advance(edit self, readings: Readings) -> Step {
 
   claim if result is :move(:travel(to)) { to <= @width and @sounder?.position == to }
   claim if result is :sounded(sounding) {
-    sounding.position == readings.position and old @sounder?.position == sounding.position
+    sounding.position == readings.position and old @sounder is some(was) and was.ends_in(sounding)
   }
 
   if @sounder is none {

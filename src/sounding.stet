@@ -23,6 +23,7 @@ pub type Sounder {
   speeds: List<Speed> = [],
 }
   claim if @bottom is some(bottom) { bottom.depth <= bottom.level + 1_600 }
+  claim if @bottom is none { @speeds.is_empty() }
 
 pub type Step = move(Motion) | done(Sounding)
 
@@ -40,9 +41,12 @@ spec fn is_read_from(bottom: Bottom, readings: Readings) -> Bool {
     and bottom.angle == readings.angle
 }
 
-// To the nearest mm/s.
-spec fn is_average(speed: Speed, speeds: [Speed]) -> Bool {
-  speeds.size > 0 and 2 * (speed * speeds.size - speeds.sum()).abs() <= speeds.size
+// The sounding has this place and this bed, and the average of these speeds to the nearest mm/s.
+pub spec fn Sounder.ends_in(self, sounding: Sounding) -> Bool {
+  sounding.position == @position
+    and @bottom == sounding.bottom
+    and @speeds.size > 0
+    and 2 * (sounding.speed * @speeds.size - @speeds.sum()).abs() <= @speeds.size
 }
 
 // Decides what to do in the next second.
@@ -51,7 +55,6 @@ pub fn Sounder.advance(edit self, readings: Readings) -> Step {
   claim never panics
   claim @position == old @position
   claim if result is :move(:travel(to)) { to == @position }
-  claim if result is :done(sounding) { sounding.position == @position }
 
   // It measures nothing until the trolley is at its place.
   claim if readings.position != @position { result is :move(:travel(_)) and self == old self }
@@ -66,9 +69,7 @@ pub fn Sounder.advance(edit self, readings: Readings) -> Step {
 
   // It reports that depth, and the average of speeds that the meter really showed.
   claim @speeds == old @speeds or readings.speed is some(shown) and @speeds == old @speeds + [shown]
-  claim if result is :done(sounding) {
-    @bottom == sounding.bottom and is_average(sounding.speed, @speeds)
-  }
+  claim if result is :done(sounding) { (old self).ends_in(sounding) }
 
   if readings.position != @position { return :move(:travel(@position)) }
 

@@ -96,10 +96,12 @@ spec fn is_told(work: Work, job: Job?, was: [News], now: [News]) -> Bool {
     job is some(going) and taken(going.work) == taken(work)
   } else {
     now.size == was.size + 1 and identical(now[..was.size], was) and match now[was.size] {
-      :progress(sounding) =>
-        job is some(going) and is_permutation(taken(going.work), taken(work) + [sounding])
-      :sounded(sounding) =>
-        job is none and work is :sounding(sounder) and sounding.position == sounder.position
+      :progress(sounding) => job is some(going)
+        and is_permutation(taken(going.work), taken(work) + [sounding])
+        and work is :crossing(crossing)
+        and crossing.sounder is some(sounder)
+        and sounder.ends_in(sounding)
+      :sounded(sounding) => job is none and work is :sounding(sounder) and sounder.ends_in(sounding)
       :gauged(gauging) => job is none and work is :crossing(crossing) and crossing.ends_in(gauging)
       :stopped => job is none
     }
