@@ -101,8 +101,9 @@ fn run_order(edit connection: listener.Connection, order: Order) {
   claim if succeeds { withdraws_its_own() }
   claim if fails { withdraws_its_own() }
 
-  // No work starts once the server is stopping.
+  // No work starts once the server is stopping, and until then every order reaches the machine.
   claim before State.place { last listener.is_stopping returned false }
+  claim State.place called or listener.is_stopping returned true
 
   if listener.is_stopping() { return connection.send(protocol.shutdown_reply) }
   id = place(order) catch refusal { return connection.send(protocol.refusal_reply(refusal)) }
