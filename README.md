@@ -52,7 +52,8 @@ Positions are from the left bank. Levels are from the lowest point of the bed: t
 | `rise` | 0 to 6 | 0.15 | The most that the river may rise during the crossing |
 
 The total ends with `verdict=good`, or with `verdict=doubtful doubts=…`, which names `rise`, `share`
-or `rise,share`.
+or `rise,share`. `good` says that those two limits were kept, and not that the flow is right: the
+shares are of the flow that was measured, so too small a `first` can miss a whole channel.
 
 There is one machine, and an order gets `ERR busy` while another is under way. A connection's
 commands are answered one after another, so use a second connection to watch, stop or flood an
@@ -71,17 +72,27 @@ Of the gauging that a crossing hands over:
   the caller's order. That rise is the greatest from any level since the order to any later one.
 - It has at least `first` soundings, and at most `extra` more. It has too large a share only when it
   has used them all, or an overloaded strip is under 3 mm wide.
+- The first soundings are one in each of `first` equal parts of the river. Each later one is in, or
+  on the edge of, a strip that was over the caller's limit at the time.
+
+Of each sounding:
+- Its depth is the drag correction of one reading, which was taken with the weight on the bed. That
+  correction never gives more depth than the line would show if it hung straight. That it takes off
+  the right amount, or anything at all, is only tested.
+- Its speed is the average of speeds that the meter showed at that place. At which depths and for
+  how long is only tested.
 
 Of the machine, whatever the callers and the river do:
 - In any second in which the trolley moves, the meter is above the water from start to end. No
-  command makes the trolley or the meter jump.
-- An idle machine takes any valid order, and a new order never displaces one that's under way. The
-  trolley moves only toward the place that this order is sounding, and a sounding is reported only
-  with the trolley at its place.
+  command makes the trolley or the winch jump.
+- An idle machine takes any valid order until the server is stopping, and none after that.
+- A new order never displaces one that's under way. The trolley moves only toward the place that
+  this order is sounding, and a sounding is reported only with the trolley at its place.
 - An order ends only with its result, a `STOP`, or the withdrawal of its own caller.
 - An order's soundings and result are queued for that order alone, and a connection reads only the
   queue of the order that it placed.
-- The drag correction never gives more depth than the line would show if it hung straight.
+- Of the commands, only `RIVER` changes where the water is heading, and just as its caller asked.
+  That the water then gets there is only tested.
 - No simulated second can panic: the physics stays in range, and an order's news has somewhere to
   go. Nor can any index or whole-number arithmetic in this code fail. Both hold until a 64-bit
   counter runs out.
@@ -89,8 +100,9 @@ Of the machine, whatever the callers and the river do:
 **Where the proofs stop:**
 - They start from a command once it's parsed, and end where a result is put into words and sent.
 - The rules about the machine hold for each public method of `State`, including any that's added
-  later. Code that replaced the whole state, or a function in src/state.stet that edited it without
-  calling such a method, would go around them. There is none.
+  later. Only the six small functions that src/main.stet lists may call `shared_state.change`. One
+  of those that replaced the whole state, or a function in src/state.stet that edited it without
+  calling such a method, would go around the rules. There is none.
 - The prover can't follow `pow`, `cos`, `atan` and the like, so the code holds their answers between
   bounds that mathematics gives (src/math_bounds.stet). That those bounds change no reading is only
   tested.
@@ -102,6 +114,7 @@ an order's queue is still there when its caller reads it, where a failure would 
 connection.
 
 **Only tested:** the accuracy (in a steady river, depth within 1 mm and speed within 1%, and the
-usual crossing within 3% of the true flow on the beds that were tried), where soundings are added,
-that orders finish, reading commands, wording replies and sending each one, the clock's pace,
-noticing hang-ups, and shutdown.
+usual crossing within 3% of the true flow on the beds of seeds 1 to 20, though a few others are just
+outside that), where in a strip a sounding is added, that orders finish, reading commands, that a
+`STOP` or a `RIVER` is carried out, wording replies and sending each one, the clock's pace, noticing
+hang-ups, turning callers away when full, and that a shutdown is prompt.
