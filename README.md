@@ -52,8 +52,7 @@ Positions are from the left bank. Levels are from the lowest point of the bed: t
 | `rise` | 0 to 6 | 0.15 | The most that the river may rise during the crossing |
 
 The total ends with `verdict=good`, or with `verdict=doubtful doubts=…`, which names `rise`, `share`
-or `rise,share`. `good` says that those two limits were kept, and not that the flow is right: the
-shares are of the flow that was measured, so too small a `first` can miss a whole channel.
+or `rise,share`.
 
 There is one machine, and an order gets `ERR busy` while another is under way. A connection's
 commands are answered one after another, so use a second connection to watch, stop or flood an
@@ -61,6 +60,16 @@ order. `ERR bad-argument` comes with the command's usage. When the server stops,
 under way and any that are waiting behind it get `ERR shutdown`. The connection is closed after
 `ERR unknown-command`, `ERR too-long` (over 256 bytes) and `ERR full` (too many callers), and after
 a minute's silence between commands.
+
+## Limits
+- `good` says that the order's limits were kept, and not that the flow is right. A share is of the
+  flow that was measured, and a strip isn't split or doubted just for being wide. So too small a
+  `first` can miss a whole channel.
+- A single sounding has no verdict. Its `depth` and `level` are from when the weight touched the
+  bed, and its `speed` is from afterward, even if the river has moved in between.
+- The banks are upright and the bed never dries, so the river has the same width at every level.
+- Closing the sending side cancels nothing. A `STOP` ends whichever order is under way when its turn
+  comes, even if its sender has left. So send `STOP` on a connection that has no order waiting.
 
 ## What's proved
 Of the gauging that a crossing hands over:
