@@ -135,6 +135,21 @@ test "SOUND measures one place, anywhere from bank to bank" with scenarios {
   })
 }
 
+test "a depth that's close to halfway between two millimeters isn't too deep" with scenarios {
+  with_server(() => {
+    expect send("a", "RIVER 5.254 0\n") == "OK\n"
+    reply = ask("a", "SOUND 27.5\n")
+    expect reply.ends_with(" level=5.254 line=9.906 angle=1.946\n")
+    expect thousandths(reply, "depth") is 3_154 | 3_155
+
+    expect send("a", "RIVER 6.295 0\n") == "OK\n"
+    expect thousandths(ask("a", "SOUND 27.5\n"), "depth") is 4_195 | 4_196
+
+    expect send("a", "RIVER 7.138 0\n") == "OK\n"
+    expect thousandths(ask("a", "SOUND 27.5\n"), "depth") is 5_038 | 5_039
+  })
+}
+
 test "a caller that waits minutes for a sounding isn't dropped as idle" with scenarios {
   scenarios.run(main, settings: ["--listen", "127.0.0.1:8090", "--pace", "1"], () => {
     expect ask("a", "SOUND 60\n").starts_with("OK position=60.000 ")
