@@ -36,17 +36,22 @@ test "at every angle, the bounds that the proofs use change no depth" {
   }
 }
 
-test "every depth is found within 1 mm, over the highest and the lowest bed that it can have" {
-  for depth in 400..=10_000 {
-    for level in [max(depth, 4_000), min(depth + 3_600, 10_000)] {
+// The prover can't follow the drag's formulas, but what's read on the bed depends only on the level
+// and the bed's height. So this tries all 21.6 million pairs.
+test "at every level and over every bed, the depth is the real one or 1 mm less" {
+  set_time_limit(120s)
+  for level in 4_000..=10_000 {
+    for bed in 0..=3_600 {
+      depth = level - bed
       vertical = Vertical { air: 12_000 - level, depth }
       on_bed = reading(level, vertical.line_for(depth), 0)
-      expect (meter_depth(Readings { ..on_bed, angle: vertical.angle(depth) }) - depth).abs() <= 1
+      corrected = meter_depth(Readings { ..on_bed, angle: vertical.angle(depth) })
+      expect depth - 1 <= corrected <= depth
     }
   }
 }
 
-test "the corrected depth is within 1 mm of the real one, and never more than the line shows" (
+test "the corrected depth is the real one or 1 mm less, and never more than the line shows" (
   seed: Int,
   level: Level,
   position: Position,
@@ -57,7 +62,7 @@ test "the corrected depth is within 1 mm of the real one, and never more than th
 
   real = cableway.river.depth_at(cableway.position)
   corrected = meter_depth(cableway.readings())
-  expect (corrected - real).abs() <= 1
+  expect real - 1 <= corrected <= real
   expect corrected <= cableway.line - (cable_height - level)
 }
 

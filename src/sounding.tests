@@ -14,7 +14,7 @@ fn sound(edit cableway: Cableway, position: Position, disturb: fn(edit Cableway,
   panic("the sounding never ended")
 }
 
-test "in a steady river it finds the depth within 1 mm, and the speed within 1%" (
+test "in a steady river it finds the depth or 1 mm less, and the speed within 1%" (
   seed: Int,
   level: Level,
   position: Position,
@@ -24,8 +24,19 @@ test "in a steady river it finds the depth within 1 mm, and the speed within 1%"
 
   depth = cableway.river.depth_at(sounding.position)
   expect sounding.position == position % 60_001
-  expect (sounding.bottom.depth - depth).abs() <= 1
+  expect depth - 1 <= sounding.bottom.depth <= depth
   expect (F64(sounding.speed) / 1000.0 / mean_speed(depth) - 1.0).abs() <= 0.01
+}
+
+test "at every level, a whole sounding reports the real depth or 1 mm less" {
+  set_time_limit(120s)
+  var cableway = Cableway(River(1, 60_000, 4_000))
+  for level in 4_000..=10_000 {
+    cableway.change_river(level, 0)
+    bottom = sound(edit cableway, 27_500, (_, _) => {}).bottom
+    depth = cableway.river.depth_at(27_500)
+    expect bottom.level == level and depth - 1 <= bottom.depth <= depth
+  }
 }
 
 test "shallow water is timed once, and deep water twice" {
@@ -48,7 +59,7 @@ test "it ends, with the right bed, however the river jumps meanwhile" (
   })
 
   real_bed = cableway.river.level - cableway.river.depth_at(position)
-  expect (sounding.bottom.level - sounding.bottom.depth - real_bed).abs() <= 1
+  expect real_bed <= sounding.bottom.level - sounding.bottom.depth <= real_bed + 1
 }
 
 test "the greatest jump, at any second of a sounding, doesn't stall it" {
