@@ -9,8 +9,8 @@ None.
 3. A crossing is marked doubtful exactly when the river rose too much or fell too much during it, or
    one strip carried too large a share.
 4. The total flow is the sum of the strips that I'm shown.
-5. A line that's dragged downstream doesn't make the river seem deeper than it is, beyond 1 mm of
-   rounding.
+5. A line that's dragged downstream never makes the river seem deeper than it is. A reported depth
+   is never more than the real depth at the reported level, and at most 1 mm less.
 6. While a strip carries too large a share, the machine adds soundings, up to the number I allow.
 7. Nobody else's order moves the machine during mine, and I get only my own results.
 

@@ -86,8 +86,9 @@ Of the gauging that a crossing hands over:
 
 Of each sounding:
 - Its depth is the drag correction of one reading, which was taken with the weight on the bed. That
-  correction never gives more depth than the line would show if it hung straight. That it takes off
-  the right amount, or anything at all, is only tested.
+  correction never gives more depth than the line would show if it hung straight. That the depth is
+  never more than the real one, and at most 1 mm less, is only tested, though at every level and
+  over every height of the bed.
 - Its speed is the average of speeds that the meter showed at that place. At which depths and for
   how long is only tested.
 
@@ -122,7 +123,7 @@ Of the machine, whatever the callers and the river do:
 an order's queue is still there when its caller reads it, where a failure would end just that
 connection.
 
-**Only tested:** the accuracy (in a steady river, depth within 1 mm and speed within 1%, and the
+**Only tested:** the accuracy (the depth as above, and in a steady river, speed within 1% and the
 usual crossing within 3% of the true flow on the beds of seeds 1 to 20, though a few others are just
 outside that), where in a strip a sounding is added, that orders finish, reading commands, that a
 `STOP` or a `RIVER` is carried out, wording replies and sending each one, the clock's pace, noticing

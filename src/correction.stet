@@ -6,7 +6,13 @@ import ./math_bounds { known_between }
 // Each correction is a fraction, which is counted in this many parts.
 const whole = 1_000_000_000
 
-// How far the meter is below the surface. It's negative in the air.
+// The line and its angle are read in whole units, so a corrected depth can be out by 0.511 mm
+// either way. This is just over that, in parts of a millimeter. A whole one would be safe too, but
+// would take 1 mm off half of all depths, and so call 0.75 m of water shallow.
+const reading_error = 520_000_000
+
+// How far the meter is below the surface. It's negative in the air. It's the least whole depth that
+// the readings allow, so it's never too deep.
 pub fn meter_depth(readings: Readings) -> Int {
   proved require readings.angle <= 45_000
   claim never panics
@@ -28,7 +34,7 @@ pub fn meter_depth(readings: Readings) -> Int {
   bend = known_between(radians.sin().atanh() / radians.tan(), cosine, 1.0)
   (of_air, of_wet) = parts_to_take_off(cosine, bend)
   correction = (cable_height - readings.level) * of_air + readings.wet_line() * of_wet
-  readings.wet_line() - (correction + whole / 2).floor_div(whole)
+  readings.wet_line() - (correction + reading_error).floor_div(whole)
 }
 
 fn cosine_of(radians: F64) -> F64 {

@@ -31,7 +31,7 @@ test "at every angle, the bounds that the proofs use change no depth" {
     for (level, line) in [(4_000, 0), (4_000, 20_000), (10_000, 13_000)] {
       bare = (F64(line) - F64(12_000 - level) / radians.cos()) / line_per_depth
       corrected = meter_depth(Readings { ..reading(level, line, 0), angle })
-      expect (F64(corrected) - bare).abs() <= 0.500_1
+      expect -0.520_1 <= F64(corrected) - bare <= 0.480_1
     }
   }
 }
