@@ -150,6 +150,15 @@ test "a depth that's close to halfway between two millimeters isn't too deep" wi
   })
 }
 
+test "0.749 m of water is timed at one setting, and 0.75 m at two" with scenarios {
+  with_server(() => {
+    expect send("a", "RIVER 4.294 0\n") == "OK\n"
+    expect ask("a", "SOUND 0\n").starts_with("OK position=0.000 depth=0.749 speed=0.578 ")
+    expect send("a", "RIVER 4.295 0\n") == "OK\n"
+    expect ask("a", "SOUND 0\n").starts_with("OK position=0.000 depth=0.750 speed=0.583 ")
+  })
+}
+
 test "a caller that waits minutes for a sounding isn't dropped as idle" with scenarios {
   scenarios.run(main, settings: ["--listen", "127.0.0.1:8090", "--pace", "1"], () => {
     expect ask("a", "SOUND 60\n").starts_with("OK position=60.000 ")

@@ -24,6 +24,7 @@ pub type Sounder {
 }
   claim if @bottom is some(bottom) { bottom.depth <= bottom.level + 1_600 }
   claim if @bottom is none { @speeds.is_empty() }
+  claim if @bottom is some(bottom) { @speeds.size <= seconds_to_time(bottom) }
 
 pub type Step = move(Motion) | done(Sounding)
 
@@ -34,6 +35,11 @@ fn settings(depth: Depth) -> List<Int> {
   if depth < 750 { [6] } else { [8, 2] }
 }
 
+// The specs spell their numbers out, so that a slip in the code's doesn't change them too.
+spec fn seconds_to_time(bottom: Bottom) -> Int {
+  if bottom.depth < 750 { 40 } else { 80 }
+}
+
 spec fn is_read_from(bottom: Bottom, readings: Readings) -> Bool {
   readings.touches_bed
     and bottom.level == readings.level
@@ -41,11 +47,12 @@ spec fn is_read_from(bottom: Bottom, readings: Readings) -> Bool {
     and bottom.angle == readings.angle
 }
 
-// The sounding has this place and this bed, and the average of these speeds to the nearest mm/s.
+// The sounding has this place and this bed, and the average of a full set of speeds, to the nearest
+// mm/s.
 pub spec fn Sounder.ends_in(self, sounding: Sounding) -> Bool {
   sounding.position == @position
     and @bottom == sounding.bottom
-    and @speeds.size > 0
+    and @speeds.size == seconds_to_time(sounding.bottom)
     and 2 * (sounding.speed * @speeds.size - @speeds.sum()).abs() <= @speeds.size
 }
 

@@ -46,6 +46,22 @@ test "shallow water is timed once, and deep water twice" {
   expect sounder.speeds.size == expected
 }
 
+test "the meter is held at 0.6 of the depth only under 0.75 m, and else at 0.8 and then 0.2" {
+  for level in 4_000..=5_000 {
+    var cableway = Cableway(River(1, 60_000, level)), sounder = Sounder(0), lines = List<Int>()
+    while sounder.advance(cableway.readings()) is :move(motion) {
+      if sounder.speeds.size > lines.size { lines.push(cableway.readings().wet_line()) }
+      cableway.tick(motion)
+    }
+
+    // Water this shallow hardly drags the line.
+    depth = cableway.river.depth_at(0)
+    tenths: List<Int> = if depth < 750 { [6] } else { [8, 2] }
+    expect lines.size == 40 * tenths.size
+    for second, line in lines { expect (line - depth * tenths[second / 40] / 10).abs() <= 21 }
+  }
+}
+
 test "it ends, with the right bed, however the river jumps meanwhile" (
   first: Level,
   position: u16,
