@@ -89,8 +89,10 @@ Of each sounding:
   correction never gives more depth than the line would show if it hung straight. That the depth is
   never more than the real one, and at most 1 mm less, is only tested, though at every level and
   over every height of the bed.
-- Its speed is the average of speeds that the meter showed at that place. At which depths and for
-  how long is only tested.
+- Its speed is the average of speeds that the meter showed at that place: 40 seconds at 0.6 of the
+  depth if that's under 0.75 m, and otherwise 40 each at 0.8 and 0.2. A second counts just when the
+  meter is in the water and within 2 cm of its setting. Both go by the corrected readings, which are
+  all that the machine sees.
 
 Of the machine, whatever the callers and the river do:
 - In any second in which the trolley moves, the meter is above the water from start to end. No

@@ -159,6 +159,13 @@ test "0.749 m of water is timed at one setting, and 0.75 m at two" with scenario
   })
 }
 
+test "in a fast flood, only seconds with the meter near its setting count" with scenarios {
+  with_server(() => {
+    expect send("a", "RIVER 10 200\nSOUND 27.5\n") == "OK\n"
+    expect number(ask("a", ""), "speed") == 2.142
+  })
+}
+
 test "a caller that waits minutes for a sounding isn't dropped as idle" with scenarios {
   scenarios.run(main, settings: ["--listen", "127.0.0.1:8090", "--pace", "1"], () => {
     expect ask("a", "SOUND 60\n").starts_with("OK position=60.000 ")

@@ -40,6 +40,13 @@ spec fn seconds_to_time(bottom: Bottom) -> Int {
   if bottom.depth < 750 { 40 } else { 80 }
 }
 
+// The meter, `sunk` below the surface, is within 2 cm of where it belongs once this many seconds
+// have been timed. The water over the bed follows the river's level.
+spec fn is_at_setting(sunk: Int, bottom: Bottom, level: Level, timed: Int) -> Bool {
+  tenths = if bottom.depth < 750 { 6 } else if timed < 40 { 8 } else { 2 }
+  (sunk - (bottom.depth + level - bottom.level) * tenths / 10).abs() <= 20
+}
+
 spec fn is_read_from(bottom: Bottom, readings: Readings) -> Bool {
   readings.touches_bed
     and bottom.level == readings.level
@@ -77,6 +84,14 @@ pub fn Sounder.advance(edit self, readings: Readings) -> Step {
   // It reports that depth, and the average of speeds that the meter really showed.
   claim @speeds == old @speeds or readings.speed is some(shown) and @speeds == old @speeds + [shown]
   claim if result is :done(sounding) { (old self).ends_in(sounding) }
+
+  // A second counts just when the meter is in the water at its setting, and there's more to time.
+  claim (@speeds.size > old @speeds.size)
+    == (readings.position == @position
+      and readings.speed is not none
+      and @bottom is some(bottom)
+      and old @speeds.size < seconds_to_time(bottom)
+      and is_at_setting(meter_depth(readings), bottom, readings.level, old @speeds.size))
 
   if readings.position != @position { return :move(:travel(@position)) }
 

@@ -62,6 +62,25 @@ test "the meter is held at 0.6 of the depth only under 0.75 m, and else at 0.8 a
   }
 }
 
+test "a second counts with the meter 2 cm from its setting, and not with it any further" {
+  off_by = each(-21, -20, 20, 21)
+  on_bed = Readings {
+    level: 5_000,
+    position: 0,
+    line: 9_000,
+    angle: 0,
+    speed: 0,
+    touches_bed: true,
+  }
+
+  var sounder = Sounder(0)
+  _ = sounder.advance(on_bed)
+
+  // There are 7 m of air, and the first setting is 0.8 of 2 m of water.
+  _ = sounder.advance(Readings { ..on_bed, line: 8_600 + off_by, speed: 900, touches_bed: false })
+  expect sounder.speeds.size == if off_by.abs() == 20 { 1 } else { 0 }
+}
+
 test "it ends, with the right bed, however the river jumps meanwhile" (
   first: Level,
   position: u16,
