@@ -1,7 +1,7 @@
 // Takes a full crossing: a row of soundings from bank to bank, while watching the river's level.
 import ./cableway { Motion, Readings }
 import ./gauging { Gauging, Limits, is_overloaded_at }
-import ./rise { Rise }
+import ./level_watch { LevelWatch }
 import ./sounding { Sounder, Sounding }
 import ./strips { are_in_order, divide }
 import ./units { Level, Position, Width }
@@ -16,7 +16,7 @@ pub data Plan { first: SoundingCount = 20, extra: ExtraCount = 30, limits: Limit
 pub type Crossing {
   pub readonly width: Width,
   pub readonly plan: Plan,
-  pub readonly rise: Rise,
+  pub readonly watch: LevelWatch,
   pub readonly soundings: List<Sounding> = [],  // from the left bank to the right
   pub readonly sounder: Sounder? = none,
 }
@@ -43,17 +43,17 @@ spec fn may_sound(soundings: [Sounding], width: Width, plan: Plan, position: Int
 pub type Step = move(Motion) | sounded(Sounding) | done(Gauging)
 
 pub fn Crossing.new(width: Width, level: Level, plan: Plan) -> Crossing {
-  claim result.width == width and result.plan == plan and result.rise.levels == [level]
+  claim result.width == width and result.plan == plan and result.watch.levels == [level]
   claim result.soundings.is_empty()
 
-  Crossing { width, plan, rise: Rise(level) }
+  Crossing { width, plan, watch: LevelWatch(level) }
 }
 
 pub fn Crossing.note_level(edit self, level: Level) {
-  claim @rise.levels == old @rise.levels + [level]
-  claim identical(self, Crossing { ..old self, rise: @rise })
+  claim @watch.levels == old @watch.levels + [level]
+  claim identical(self, Crossing { ..old self, watch: @watch })
 
-  @rise.note(level)
+  @watch.note(level)
 }
 
 // The gauging goes by the whole river, the caller's limits, every level that was noted, and just
@@ -62,7 +62,7 @@ pub fn Crossing.note_level(edit self, level: Level) {
 pub spec fn Crossing.ends_in(self, gauging: Gauging) -> Bool {
   gauging.width == @width
     and gauging.limits == @plan.limits
-    and identical(gauging.rise, @rise)
+    and identical(gauging.watch, @watch)
     and gauging.is_made_of(@soundings)
     and @plan.first <= gauging.strips.size <= @plan.first + @plan.extra
     and (gauging.strips.size == @plan.first + @plan.extra or gauging.is_as_fine_as_can_be())
@@ -71,7 +71,7 @@ pub spec fn Crossing.ends_in(self, gauging: Gauging) -> Bool {
 // Decides what to do in the next second.
 pub fn Crossing.advance(edit self, readings: Readings) -> Step {
   proved require readings.are_possible()
-  claim @width == old @width and @plan == old @plan and identical(@rise, old @rise)
+  claim @width == old @width and @plan == old @plan and identical(@watch, old @watch)
   claim if result is :done(gauging) { (old self).ends_in(gauging) }
 
   // It keeps just the soundings that it reports.
@@ -106,7 +106,7 @@ pub fn Crossing.advance(edit self, readings: Readings) -> Step {
 fn Crossing.gauging(self) -> Gauging {
   require not @soundings.is_empty()
 
-  Gauging(@soundings, @width, @rise, @plan.limits)
+  Gauging(@soundings, @width, @watch, @plan.limits)
 }
 
 fn Crossing.next_position(self) -> Position? {

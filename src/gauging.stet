@@ -1,5 +1,5 @@
 // The result of a crossing: its strips, their total flow, and whether it can be trusted.
-import ./rise { Rise }
+import ./level_watch { LevelWatch }
 import ./sounding { Sounding }
 import ./strips { Strip, are_in_order, covers, divide, has_right_flow, meet_halfway }
 import ./units { Position, Width }
@@ -8,17 +8,17 @@ import ./units { Position, Width }
 const whole = 100_000
 
 pub type ShareLimit = Int where 1_000 <= it <= whole
-pub type RiseLimit = Int where 0 <= it <= 6_000
+pub type ChangeLimit = Int where 0 <= it <= 6_000
 
 // The most that one strip may carry, and that the river may rise. Reaching a limit is allowed.
-pub data Limits { share: ShareLimit = 10_000, rise: RiseLimit = 150 }
+pub data Limits { share: ShareLimit = 10_000, rise: ChangeLimit = 150 }
 
 pub type Doubt = rise | share
 
 pub type Gauging {
   pub readonly width: Width,
   pub readonly limits: Limits,
-  pub readonly rise: Rise,
+  pub readonly watch: LevelWatch,
   pub readonly strips: List<Strip>,
   pub readonly flow: Int,
 }
@@ -29,16 +29,16 @@ pub type Gauging {
 pub fn Gauging.new(
   soundings: [Sounding],
   width: Width,
-  take rise: Rise,
+  take watch: LevelWatch,
   limits: Limits,
 ) -> Gauging {
   require 0 < soundings.size <= 1_000 and are_in_order(soundings, width)
-  claim result.width == width and result.limits == limits and identical(result.rise, rise)
+  claim result.width == width and result.limits == limits and identical(result.watch, watch)
   claim result.is_made_of(soundings)
 
   strips = divide(soundings, width)
   flow = strips.sum(strip => strip.flow)
-  Gauging { width, limits, rise, strips, flow }
+  Gauging { width, limits, watch, strips, flow }
 }
 
 // There's one strip for each of these soundings, and no other.
@@ -59,14 +59,14 @@ pub fn Gauging.share(self, strip: Strip) -> Int {
 
 // The gauging is doubtful unless this is empty.
 pub fn Gauging.doubts(self) -> List<Doubt> {
-  claim result.has(:rise) == (@rise.greatest > @limits.rise)
+  claim result.has(:rise) == (@watch.rise > @limits.rise)
   claim result.has(:share) == any strip in @strips { strip.flow * 100_000 > @limits.share * @flow }
 
   // Nobody is told to trust a crossing that ended with the river too far above where it began.
-  claim if result.is_empty() { @rise.latest - @rise.first <= @limits.rise }
+  claim if result.is_empty() { @watch.latest - @watch.first <= @limits.rise }
 
   var doubts = List<Doubt>()
-  if @rise.greatest > @limits.rise { doubts.push(:rise) }
+  if @watch.rise > @limits.rise { doubts.push(:rise) }
   if @strips.any(strip => @share(strip) > @limits.share) { doubts.push(:share) }
   doubts
 }

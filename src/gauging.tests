@@ -2,13 +2,13 @@ import ./helpers { sounding_at }
 
 // Ten strips of 1 m, which each carry 1,000 liters a second unless the first is made faster.
 fn ten_strips(first_speed: Int, rose_by: Int) -> Gauging {
-  var rise = Rise(5_000)
-  rise.note(5_000 + rose_by)
+  var watch = LevelWatch(5_000)
+  watch.note(5_000 + rose_by)
   soundings = List.filled_by(
     10,
     i => sounding_at(500 + i * 1_000, speed: if i == 0 { first_speed } else { 1_000 }),
   )
-  Gauging(soundings, 10_000, rise, Limits {})
+  Gauging(soundings, 10_000, watch, Limits {})
 }
 
 test "a gauging that just reaches both limits is good" {
@@ -32,6 +32,6 @@ test "a sounding is added only once a strip is over the limit" {
 test "a falling river isn't doubtful" { expect ten_strips(1_000, -1_000).doubts() == [] }
 
 test "in still water no strip has a share" {
-  gauging = Gauging([sounding_at(5_000, speed: 0)], 10_000, Rise(5_000), Limits {})
+  gauging = Gauging([sounding_at(5_000, speed: 0)], 10_000, LevelWatch(5_000), Limits {})
   expect gauging.flow == 0 and gauging.doubts() == []
 }

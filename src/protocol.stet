@@ -1,6 +1,6 @@
 // The words on the wire. README.md describes them for callers.
 import ./crossing { ExtraCount, Plan, SoundingCount }
-import ./gauging { Gauging, RiseLimit, ShareLimit }
+import ./gauging { Gauging, ChangeLimit, ShareLimit }
 import ./river { River }
 import ./sounding { Sounding }
 import ./state { News, Order, Refusal, State }
@@ -54,7 +54,7 @@ fn parse_plan(arguments: [Str]) -> Plan? {
       "first" => plan.first = try SoundingCount.of(try value.to_int())
       "extra" => plan.extra = try ExtraCount.of(try value.to_int())
       "share" => plan.limits.share = try ShareLimit.of(try parse_decimal(value))
-      "rise" => plan.limits.rise = try RiseLimit.of(try parse_decimal(value))
+      "rise" => plan.limits.rise = try ChangeLimit.of(try parse_decimal(value))
       else => return none
     }
   }
@@ -104,10 +104,10 @@ fn gauging_reply(gauging: Gauging) -> Text {
     reply.add(" share={decimal(gauging.share(strip))}\n")
   }
 
-  rise = gauging.rise
+  watch = gauging.watch
   reply.add("OK flow={decimal(gauging.flow)} strips={gauging.strips.size}")
-  reply.add(" first-level={decimal(rise.first)} last-level={decimal(rise.latest)}")
-  reply.add(" rise={decimal(rise.greatest)}")
+  reply.add(" first-level={decimal(watch.first)} last-level={decimal(watch.latest)}")
+  reply.add(" rise={decimal(watch.rise)}")
 
   doubts = gauging.doubts().map(doubt => doubt.name)
   verdict = if doubts.is_empty() { "good" } else { "doubtful doubts={doubts.join(",")}" }

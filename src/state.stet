@@ -44,7 +44,7 @@ pub type State {
 
   // A crossing spans this river, and no change of level gets past it.
   claim if @job is some(job) and job.work is :crossing(crossing) {
-    crossing.width == @cableway.river.width and crossing.rise.latest == @cableway.river.level
+    crossing.width == @cableway.river.width and crossing.watch.latest == @cableway.river.level
   }
 
   // The trolley never travels with the meter underwater, whatever the callers do.
@@ -118,7 +118,7 @@ spec fn starts(work: Work, order: Order, level: Level) -> Bool {
     :sound(position) => work is :sounding(sounder) and identical(sounder, Sounder(position))
     :cross(plan) => work is :crossing(crossing)
       and crossing.plan == plan
-      and crossing.rise.levels == [level]
+      and crossing.watch.levels == [level]
       and crossing.soundings.is_empty()
   }
 }
@@ -130,7 +130,7 @@ spec fn carries_on(before: Job, after: Job, level: Level) -> Bool {
     :sounding(was) => after.work is :sounding(now) and now.position == was.position
     :crossing(was) => after.work is :crossing(now)
       and now.plan == was.plan
-      and (now.rise.levels == was.rise.levels or now.rise.levels == was.rise.levels + [level])
+      and (now.watch.levels == was.watch.levels or now.watch.levels == was.watch.levels + [level])
   }
 }
 

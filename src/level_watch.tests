@@ -1,7 +1,7 @@
 fn greatest_rise(levels: [Level]) -> Int {
-  var rise = Rise(levels[0])
-  for level in levels[1..] { rise.note(level) }
-  rise.greatest
+  var watch = LevelWatch(levels[0])
+  for level in levels[1..] { watch.note(level) }
+  watch.rise
 }
 
 expect greatest_rise([5_000]) == 0

@@ -2,35 +2,35 @@
 // end.
 import ./units { Level }
 
-pub type Rise {
+pub type LevelWatch {
   pub readonly first: Level,
   pub readonly latest: Level,
-  pub readonly greatest: Int,
+  pub readonly rise: Int,
   lowest: Level,
   pub readonly levels: ProofOnly<List<Level>>,  // every level that has been noted, in order
 }
   claim @levels.size > 0 and @first == @levels[0] and @latest == @levels[@levels.size - 1]
   claim @levels.has(@lowest) and @levels.all(level => level >= @lowest)
 
-  // The river never rose by more than `greatest`, and at some point it did rise by that much.
+  // The river never rose by more than `rise`, and at some point it did rise by that much.
   claim every to in 0..@levels.size {
-    every from in 0..=to { @levels[to] - @levels[from] <= @greatest }
+    every from in 0..=to { @levels[to] - @levels[from] <= @rise }
   }
   claim any to in 0..@levels.size {
-    any from in 0..=to { @levels[to] - @levels[from] == @greatest }
+    any from in 0..=to { @levels[to] - @levels[from] == @rise }
   }
 
-pub fn Rise.new(level: Level) -> Rise {
+pub fn LevelWatch.new(level: Level) -> LevelWatch {
   claim result.levels == [level]
 
-  Rise { first: level, latest: level, greatest: 0, lowest: level, levels: proof_only([level]) }
+  LevelWatch { first: level, latest: level, rise: 0, lowest: level, levels: proof_only([level]) }
 }
 
-pub fn Rise.note(edit self, level: Level) {
+pub fn LevelWatch.note(edit self, level: Level) {
   claim @levels == old @levels + [level]
 
   @latest = level
   @lowest = min(@lowest, level)
-  @greatest = max(@greatest, level - @lowest)
+  @rise = max(@rise, level - @lowest)
   @levels = proof_only(@levels + [level])
 }
