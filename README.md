@@ -27,7 +27,7 @@ prints, over a few seconds:
     SOUNDING position=45.000 depth=2.873 speed=1.426 level=5.000 line=9.876 angle=1.564
     STRIP from=0.000 to=30.000 position=15.000 depth=2.442 speed=1.280 flow=93.773 share=43.278
     STRIP from=30.000 to=60.000 position=45.000 depth=2.873 speed=1.426 flow=122.907 share=56.723
-    OK flow=216.680 strips=2 first-level=5.000 last-level=5.000 rise=0.000 verdict=good
+    OK flow=216.680 strips=2 first-level=5.000 last-level=5.000 rise=0.000 fall=0.000 verdict=good
 
 ## The protocol
 A command is one line, and its reply ends with a line that starts with `OK` or `ERR`. Units are m,

@@ -212,7 +212,7 @@ test "CROSS reports each sounding, then the strips, then the total" with scenari
       "SOUNDING position=45.000 depth=2.873 speed=1.426 level=5.000 line=9.876 angle=1.564",
       "STRIP from=0.000 to=30.000 position=15.000 depth=2.442 speed=1.280 flow=93.773 share=43.278",
       "STRIP from=30.000 to=60.000 position=45.000 depth=2.873 speed=1.426 flow=122.907 share=56.723",
-      "OK flow=216.680 strips=2 first-level=5.000 last-level=5.000 rise=0.000 verdict=good",
+      "OK flow=216.680 strips=2 first-level=5.000 last-level=5.000 rise=0.000 fall=0.000 verdict=good",
     ]
   })
 }
@@ -242,8 +242,9 @@ test "another caller's surge is noticed, however brief" with scenarios {
   with_server(() => {
     _ = send("a", "CROSS share=100\n")
     expect send("b", "RIVER 5.151 0\nRIVER 5 0\n") == "OK\nOK\n"
-    expect ask("a", "")
-      .ends_with(" first-level=5.000 last-level=5.000 rise=0.151 verdict=doubtful doubts=rise\n")
+    expect ask("a", "").ends_with(
+      " first-level=5.000 last-level=5.000 rise=0.151 fall=0.151 verdict=doubtful doubts=rise\n"
+    )
   })
 }
 
@@ -270,13 +271,18 @@ test "a crossing's report agrees with its soundings, its limits and the river's 
     expect first <= strips <= first + extra
     if reply.ends_with("share\n") { expect strips == first + extra }
 
-    var levels: List<Int> = [5_000], rise = 0
+    var levels: List<Int> = [5_000], rise = 0, fall = 0
     for level in jumps {
-      for earlier in levels { rise = max(rise, level - earlier) }
+      for earlier in levels {
+        rise = max(rise, level - earlier)
+        fall = max(fall, earlier - level)
+      }
+
       levels.push(level)
     }
 
     expect thousandths(reply, "rise") == rise
+    expect thousandths(reply, "fall") == fall
     expect thousandths(reply, "first-level") == 5_000
     expect thousandths(reply, "last-level") == levels.last()
   })

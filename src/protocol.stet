@@ -107,7 +107,7 @@ fn gauging_reply(gauging: Gauging) -> Text {
   watch = gauging.watch
   reply.add("OK flow={decimal(gauging.flow)} strips={gauging.strips.size}")
   reply.add(" first-level={decimal(watch.first)} last-level={decimal(watch.latest)}")
-  reply.add(" rise={decimal(watch.rise)}")
+  reply.add(" rise={decimal(watch.rise)} fall={decimal(watch.fall)}")
 
   doubts = gauging.doubts().map(doubt => doubt.name)
   verdict = if doubts.is_empty() { "good" } else { "doubtful doubts={doubts.join(",")}" }
