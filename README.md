@@ -50,9 +50,11 @@ Positions are from the left bank. Levels are from the lowest point of the bed: t
 | `extra` | 0 to 500 | 30 | How many more it may add |
 | `share` | 1 to 100 | 10 | The largest percentage of the flow that one strip may carry |
 | `rise` | 0 to 6 | 0.15 | The most that the river may rise during the crossing |
+| `fall` | 0 to 6 | 0.15 | The most that the river may fall during the crossing |
 
-The total ends with `verdict=good`, or with `verdict=doubtful doubts=…`, which names `rise`, `share`
-or `rise,share`.
+The total gives the river's greatest `rise` and `fall`, each from any level since the order to any
+later one. It ends with `verdict=good`, or with `verdict=doubtful doubts=…`, which names each limit
+that was passed, in the order `rise,fall,share`.
 
 There is one machine, and an order gets `ERR busy` while another is under way. A connection's
 commands are answered one after another, so use a second connection to watch, stop or flood an
@@ -77,8 +79,9 @@ Of the gauging that a crossing hands over:
 - They're made of just the soundings that were reported during that crossing, one strip for each.
 - Each strip's flow is its width times its depth times its speed, to the nearest liter a second, and
   the total is their sum.
-- It's doubtful exactly when the river's greatest rise, or one strip's share, is over the limit in
-  the caller's order. That rise is the greatest from any level since the order to any later one.
+- It's doubtful exactly when the river's greatest rise, its greatest fall, or one strip's share is
+  over its limit in the caller's order. That rise and that fall are the greatest from any level
+  since the order to any later one.
 - It has at least `first` soundings, and at most `extra` more. It has too large a share only when it
   has used them all, or an overloaded strip is under 3 mm wide.
 - The first soundings are one in each of `first` equal parts of the river. Each later one is in, or

@@ -10,10 +10,11 @@ const whole = 100_000
 pub type ShareLimit = Int where 1_000 <= it <= whole
 pub type ChangeLimit = Int where 0 <= it <= 6_000
 
-// The most that one strip may carry, and that the river may rise. Reaching a limit is allowed.
-pub data Limits { share: ShareLimit = 10_000, rise: ChangeLimit = 150 }
+// The most that one strip may carry, and that the river may rise or fall. Reaching a limit is
+// allowed.
+pub data Limits { share: ShareLimit = 10_000, rise: ChangeLimit = 150, fall: ChangeLimit = 150 }
 
-pub type Doubt = rise | share
+pub type Doubt = rise | fall | share
 
 pub type Gauging {
   pub readonly width: Width,
@@ -60,13 +61,16 @@ pub fn Gauging.share(self, strip: Strip) -> Int {
 // The gauging is doubtful unless this is empty.
 pub fn Gauging.doubts(self) -> List<Doubt> {
   claim result.has(:rise) == (@watch.rise > @limits.rise)
+  claim result.has(:fall) == (@watch.fall > @limits.fall)
   claim result.has(:share) == any strip in @strips { strip.flow * 100_000 > @limits.share * @flow }
 
-  // Nobody is told to trust a crossing that ended with the river too far above where it began.
+  // Nobody is told to trust a crossing that ended with the river too far from where it began.
   claim if result.is_empty() { @watch.latest - @watch.first <= @limits.rise }
+  claim if result.is_empty() { @watch.first - @watch.latest <= @limits.fall }
 
   var doubts = List<Doubt>()
   if @watch.rise > @limits.rise { doubts.push(:rise) }
+  if @watch.fall > @limits.fall { doubts.push(:fall) }
   if @strips.any(strip => @share(strip) > @limits.share) { doubts.push(:share) }
   doubts
 }

@@ -29,7 +29,11 @@ test "a sounding is added only once a strip is over the limit" {
   expect ten_strips(1_001, 0).place_to_add() == 250
 }
 
-test "a falling river isn't doubtful" { expect ten_strips(1_000, -1_000).doubts() == [] }
+test "a fall is doubtful only once it's over the limit" {
+  expect ten_strips(1_000, -150).doubts() == []
+  expect ten_strips(1_000, -151).doubts() == [:fall]
+  expect ten_strips(1_001, -151).doubts() == [:fall, :share]
+}
 
 test "in still water no strip has a share" {
   gauging = Gauging([sounding_at(5_000, speed: 0)], 10_000, LevelWatch(5_000), Limits {})

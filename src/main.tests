@@ -42,8 +42,8 @@ fn measurements(reply: Str, kind: Str) -> List<(Int, Int, Int)> {
 }
 
 // Works a crossing of the 60 m river out again from the words that its caller was sent, as field
-// software would. The limits are in thousandths of a percent and in mm.
-fn expect_consistent_report(reply: Str, share_limit: Int, rise_limit: Int) {
+// software would.
+fn expect_consistent_report(reply: Str, limits: Limits) {
   expect measurements(reply, "STRIP ") == measurements(reply, "SOUNDING ").sorted()
 
   strips = reply.lines().filter(line => line.starts_with("STRIP "))
@@ -65,14 +65,21 @@ fn expect_consistent_report(reply: Str, share_limit: Int, rise_limit: Int) {
 
   expect covered == 60_000
 
-  has_risen = thousandths(total, "rise") > rise_limit
-  is_coarse = strips.any(strip => thousandths(strip, "share") > share_limit)
-  expect total.cut_text(" verdict=").1 == match (has_risen, is_coarse) {
-    (false, false) => "good"
-    (true, false) => "doubtful doubts=rise"
-    (false, true) => "doubtful doubts=share"
-    (true, true) => "doubtful doubts=rise,share"
-  }
+  var doubts = List<Text>()
+  if thousandths(total, "rise") > limits.rise { doubts.push("rise") }
+  if thousandths(total, "fall") > limits.fall { doubts.push("fall") }
+  if strips.any(strip => thousandths(strip, "share") > limits.share) { doubts.push("share") }
+  verdict = if doubts.is_empty() { "good" } else { "doubtful doubts={doubts.join(",")}" }
+  expect total.cut_text(" verdict=").1 == verdict
+}
+
+// Orders a crossing, and has another caller send the river to each level just after the first
+// SOUNDING line. Returns the crossing's whole reply.
+fn cross_through(order: Str, levels: [Str]) -> Text {
+  start = write_bytes_until("a", "{order}\n", 10m, so_far => so_far.bytes().contains("\n"))
+  commands = levels.map(level => "RIVER {level} 0\n").join("")
+  expect send("b", commands) == "OK\n".repeat(levels.size)
+  start.bytes().utf8_lossy() + ask("a", "")
 }
 
 test "TRUTH gives the river's real flow" with scenarios {
@@ -243,8 +250,72 @@ test "another caller's surge is noticed, however brief" with scenarios {
     _ = send("a", "CROSS share=100\n")
     expect send("b", "RIVER 5.151 0\nRIVER 5 0\n") == "OK\nOK\n"
     expect ask("a", "").ends_with(
-      " first-level=5.000 last-level=5.000 rise=0.151 fall=0.151 verdict=doubtful doubts=rise\n"
+      " first-level=5.000 last-level=5.000 rise=0.151 fall=0.151 verdict=doubtful doubts=rise,fall\n"
     )
+  })
+}
+
+test "a crossing in a falling river is doubtful, unless the caller allows that fall"
+    with scenarios {
+  with_server(() => {
+    _ = send("b", "RIVER 9 0\nRIVER 4 9000\n")
+    expect ask("a", "CROSS\n").ends_with(" verdict=doubtful doubts=fall\n")
+    expect ask("a", "CROSS fall=6\n").ends_with(" verdict=good\n")
+  })
+}
+
+test "a fall that just reaches the limit is good" with scenarios {
+  with_server(() => {
+    expect cross_through("CROSS first=2 share=100", ["4.85"])
+      .ends_with(" first-level=5.000 last-level=4.850 rise=0.000 fall=0.150 verdict=good\n")
+  })
+}
+
+test "a millimeter more is doubtful, and only the limit on a fall can allow it" with scenarios {
+  (option, verdict) =
+    each(("", "doubtful doubts=fall"), ("rise=6", "doubtful doubts=fall"), ("fall=0.151", "good"))
+  with_server(() => {
+    expect cross_through("CROSS first=2 share=100 {option}", ["4.849"])
+      .ends_with(" rise=0.000 fall=0.151 verdict={verdict}\n")
+  })
+}
+
+test "a fall counts from the top of a surge, however brief" with scenarios {
+  with_server(() => {
+    expect cross_through("CROSS first=2 share=100", ["5.1", "4.9", "5"]).ends_with(
+      " first-level=5.000 last-level=5.000 rise=0.100 fall=0.200 verdict=doubtful doubts=fall\n"
+    )
+  })
+}
+
+test "doubts come in the order rise, fall, share" with scenarios {
+  with_server(() => {
+    expect cross_through("CROSS first=2 extra=0", ["4.7", "5"])
+      .ends_with(" rise=0.300 fall=0.300 verdict=doubtful doubts=rise,fall,share\n")
+  })
+}
+
+test "a fall changes nothing in a report but its total" with scenarios {
+  with_server(() => {
+    steady = ask("a", "CROSS\n").lines()
+    surged = cross_through("CROSS rise=6", ["6", "5"]).lines()
+    expect surged[..surged.size - 1] == steady[..steady.size - 1]
+    expect surged[surged.size - 1] == steady[steady.size - 1].replace(
+      "rise=0.000 fall=0.000 verdict=good",
+      "rise=1.000 fall=1.000 verdict=doubtful doubts=fall",
+    )
+  })
+}
+
+test "the limit on a fall is from 0 to 6 m, and is given once" with scenarios {
+  with_server(() => {
+    usage = "CROSS [first=1..500] [extra=0..500] [share=1..100] [rise=0..6] [fall=0..6]"
+    for options in ["fall=6.001", "fall=-1", "fall=1 fall=1"] {
+      expect send("a", "CROSS {options}\n") == "ERR bad-argument usage: {usage}\n"
+    }
+
+    expect ask("a", "CROSS first=2 share=100 fall=0\n")
+      .ends_with(" rise=0.000 fall=0.000 verdict=good\n")
   })
 }
 
@@ -259,13 +330,14 @@ test "a crossing's report agrees with its soundings, its limits and the river's 
 ) with scenarios {
   with_server(() => {
     options = "share={F64(limits.share) / 1000.0} rise={F64(limits.rise) / 1000.0}"
+      + " fall={F64(limits.fall) / 1000.0}"
     var reply = send("a", "CROSS first={first} extra={extra} {options}\n")
     for level in jumps {
       expect send("b", "RIVER {F64(level) / 1000.0} 0\n") == "OK\n"
     }
 
     reply.add(ask("a", ""))
-    expect_consistent_report(reply, limits.share, limits.rise)
+    expect_consistent_report(reply, limits)
 
     strips = measurements(reply, "STRIP ").size
     expect first <= strips <= first + extra
@@ -311,7 +383,7 @@ test "a stopped caller that hangs up takes nothing from the next order" with sce
     close("a")
     reply.add(ask("b", ""))
     expect reply.starts_with("OK\n") and measurements(reply, "SOUNDING ").size == 2
-    expect_consistent_report(reply, 100_000, 150)
+    expect_consistent_report(reply, Limits { share: 100_000 })
   })
 }
 

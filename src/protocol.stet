@@ -13,7 +13,7 @@ table Verb | usage: Str {
   truth    | "TRUTH"
   river    | "RIVER 4..10 0..604800"
   sound    | "SOUND 0..WIDTH"
-  cross    | "CROSS [first=1..500] [extra=0..500] [share=1..100] [rise=0..6]"
+  cross    | "CROSS [first=1..500] [extra=0..500] [share=1..100] [rise=0..6] [fall=0..6]"
   stop     | "STOP"
 }
 
@@ -55,6 +55,7 @@ fn parse_plan(arguments: [Str]) -> Plan? {
       "extra" => plan.extra = try ExtraCount.of(try value.to_int())
       "share" => plan.limits.share = try ShareLimit.of(try parse_decimal(value))
       "rise" => plan.limits.rise = try ChangeLimit.of(try parse_decimal(value))
+      "fall" => plan.limits.fall = try ChangeLimit.of(try parse_decimal(value))
       else => return none
     }
   }

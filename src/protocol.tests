@@ -13,12 +13,15 @@ test "a crossing's options come in any order" {
 
 test "any plan is read just as its caller wrote it" (plan: Plan) {
   limits = "share={F64(plan.limits.share) / 1000.0} rise={F64(plan.limits.rise) / 1000.0}"
+    + " fall={F64(plan.limits.fall) / 1000.0}"
   expect parse("CROSS first={plan.first} extra={plan.extra} {limits}") == :order(:cross(plan))
 }
 
 test "options that are left out have the defaults in README.md" {
-  expect parse("CROSS")
-    == :order(:cross(Plan { first: 20, extra: 30, limits: Limits { share: 10_000, rise: 150 } }))
+  limits = Limits { share: 10_000, rise: 150, fall: 150 }
+  expect parse("CROSS") == :order(:cross(Plan { first: 20, extra: 30, limits }))
+  expect parse("CROSS rise=6") == :order(:cross(Plan { limits: Limits { ..limits, rise: 6_000 } }))
+  expect parse("CROSS fall=6") == :order(:cross(Plan { limits: Limits { ..limits, fall: 6_000 } }))
 }
 
 test "a command with bad arguments is refused" {
