@@ -19,7 +19,7 @@ None.
   little over 100.
 - A crossing's rise and fall are watched from when it's ordered, however brief they are. A surge
   that passes is both a rise and a fall, and so is a dip that recovers.
-- A fall changes no sounding, strip or flow. It only adds a doubt.
+- A fall over the limit only adds a doubt. No sounding, strip or flow is changed for it.
 - Strips meet halfway between soundings, and the outer two reach the banks.
 - Each extra sounding goes beside the strip with the most flow, halfway to the next sounding or the
   bank, on the side where that strip reaches further.
