@@ -12,7 +12,16 @@ None.
 5. A line that's dragged downstream never makes the river seem deeper than it is. A reported depth
    is never more than the real depth at the reported level, and at most 1 mm less.
 6. While a strip carries too large a share, the machine adds soundings, up to the number I allow.
-7. Nobody else's order moves the machine during mine, and I get only my own results.
+7. Nobody else's order moves the machine during mine, and an order's reply goes to its caller alone.
+   The book of finished crossings is shared by all callers.
+8. The rating never gives less flow at a higher level.
+9. The rating rests on all the used gaugings and no others, and a flow that rests on a doubtful
+   gauging is never called good.
+10. A gauging in the book says just what its total said. Accepting it doesn't change its verdict.
+11. Every crossing that finishes enters the book, under a number that's never reused, and nothing
+    else does.
+12. `GAUGINGS`, `ACCEPT`, `REJECT`, `RATING` and `FLOW` never disturb the machine or the river, and
+    each reply shows the book at one moment.
 
 ## Other rules
 - Reaching a limit exactly isn't doubtful. Shares are shown rounded up, so they may add up to a
@@ -30,6 +39,10 @@ None.
   least 0.5 m above the water, and otherwise waits while the meter is lifted.
 - An order is answered as its last measurement ends. The idle machine then lifts the meter 1 m clear
   of the water, and stays where it is.
+- A total's `end` is the second in which its `last-level` was read. That's the last one for which
+  `STATUS` shows the crossing as under way.
+- A gauging that's pushed out of a full book leaves the rating too, even if the one that takes its
+  place is unused.
 - A stopped crossing gives no total. The soundings that were already sent stand.
 - A caller that only closes its sending side still gets its replies. One that hangs up loses its
   order, but that may not be noticed until a sounding or two later.
