@@ -27,7 +27,7 @@ prints, over a few seconds:
     SOUNDING position=45.000 depth=2.873 speed=1.426 level=5.000 line=9.876 angle=1.564
     STRIP from=0.000 to=30.000 position=15.000 depth=2.442 speed=1.280 flow=93.773 share=43.278
     STRIP from=30.000 to=60.000 position=45.000 depth=2.873 speed=1.426 flow=122.907 share=56.723
-    OK flow=216.680 strips=2 first-level=5.000 last-level=5.000 rise=0.000 fall=0.000 verdict=good
+    OK flow=216.680 strips=2 number=1 start=138 end=412 mean-level=5.000 first-level=5.000 last-level=5.000 rise=0.000 fall=0.000 verdict=good
 
 ## The protocol
 A command is one line, and its reply ends with a line that starts with `OK` or `ERR`. Units are m,
@@ -51,6 +51,11 @@ Positions are from the left bank. Levels are from the lowest point of the bed: t
 | `share` | 1 to 100 | 10 | The largest percentage of the flow that one strip may carry |
 | `rise` | 0 to 6 | 0.15 | The most that the river may rise during the crossing |
 | `fall` | 0 to 6 | 0.15 | The most that the river may fall during the crossing |
+
+The total's `number` counts finished crossings from 1. Its `start` and `end` are when the crossing
+was ordered and finished, by the clock of `STATUS`. Its `mean-level` is the level that its flow
+belongs to: the average of its soundings' levels, each weighted by its strip's flow, or
+`first-level` if there's no flow.
 
 The total gives the river's greatest `rise` and `fall`, each from any level since the order to any
 later one. It ends with `verdict=good`, or with `verdict=doubtful doubts=…`, which names each limit

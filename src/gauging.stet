@@ -2,7 +2,7 @@
 import ./level_watch { LevelWatch }
 import ./sounding { Sounding }
 import ./strips { Strip, are_in_order, covers, divide, has_right_flow, meet_halfway }
-import ./units { Position, Width }
+import ./units { Level, Position, TotalFlow, Width, is_rounded, rounded }
 
 // Shares are in thousandths of a percent.
 const whole = 100_000
@@ -21,7 +21,7 @@ pub type Gauging {
   pub readonly limits: Limits,
   pub readonly watch: LevelWatch,
   pub readonly strips: List<Strip>,
-  pub readonly flow: Int,
+  pub readonly flow: TotalFlow,
 }
   claim covers(@strips, @width) and meet_halfway(@strips)
   claim every strip in @strips { has_right_flow(strip) }
@@ -56,6 +56,17 @@ pub fn Gauging.share(self, strip: Strip) -> Int {
   claim if @flow == 0 { result == 0 }
 
   if @flow == 0 { 0 } else { (strip.flow * whole).ceil_div(@flow) }
+}
+
+// The level that the flow belongs to: each sounding's level counts as much as its strip carries.
+pub fn Gauging.mean_level(self) -> Level {
+  claim if @flow == 0 { result == @watch.first }
+  claim if @flow > 0 {
+    is_rounded(result, @strips.sum(strip => strip.flow * strip.sounding.bottom.level), @flow)
+  }
+
+  if @flow == 0 { return @watch.first }
+  rounded(@strips.sum(strip => strip.flow * strip.sounding.bottom.level), @flow)
 }
 
 // The gauging is doubtful unless this is empty.

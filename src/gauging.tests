@@ -39,3 +39,21 @@ test "in still water no strip has a share" {
   gauging = Gauging([sounding_at(5_000, speed: 0)], 10_000, LevelWatch(5_000), Limits {})
   expect gauging.flow == 0 and gauging.doubts() == []
 }
+
+// Two equal strips, which were sounded at 6 m and at 6.001 m.
+fn two_strips(first_speed: Int, second_speed: Int) -> Gauging {
+  soundings = [
+    sounding_at(2_500, speed: first_speed, level: 6_000),
+    sounding_at(7_500, speed: second_speed, level: 6_001),
+  ]
+  Gauging(soundings, 10_000, LevelWatch(5_000), Limits {})
+}
+
+test "the mean level leans to the strip with more flow, and a half goes up" {
+  expect two_strips(1_001, 1_000).mean_level() == 6_000
+  expect two_strips(1_000, 1_000).mean_level() == 6_001
+}
+
+test "with no flow, the mean level is the first level" {
+  expect two_strips(0, 0).mean_level() == 5_000
+}

@@ -35,6 +35,17 @@ fn thousandths(reply: Str, name: Str) -> Int {
   (number(reply, name) * 1000.0).round().to_int() else panic("{name} is finite")
 }
 
+fn whole(reply: Str, name: Str) -> Int { thousandths(reply, name) / 1_000 }
+
+fn last_line(reply: Str) -> Text { reply.lines().last() else panic("there's no reply") }
+
+// The part of a total that tells it from another crossing of the same water.
+fn number_and_times(reply: Str) -> Text {
+  "number={whole(reply, "number")} start={whole(reply, "start")} end={whole(reply, "end")}"
+}
+
+fn without_number_and_times(reply: Str) -> Text { reply.replace(number_and_times(reply), "") }
+
 fn measurements(reply: Str, kind: Str) -> List<(Int, Int, Int)> {
   reply.lines().filter(line => line.starts_with(kind)).map(line => {
     (thousandths(line, "position"), thousandths(line, "depth"), thousandths(line, "speed"))
@@ -47,7 +58,7 @@ fn expect_consistent_report(reply: Str, limits: Limits) {
   expect measurements(reply, "STRIP ") == measurements(reply, "SOUNDING ").sorted()
 
   strips = reply.lines().filter(line => line.starts_with("STRIP "))
-  total = reply.lines().last() else panic("there's no reply")
+  total = last_line(reply)
   flow = thousandths(total, "flow")
   expect thousandths(total, "strips") == strips.size * 1_000
   expect flow == strips.sum(strip => thousandths(strip, "flow"))
@@ -64,6 +75,16 @@ fn expect_consistent_report(reply: Str, limits: Limits) {
   }
 
   expect covered == 60_000
+
+  soundings = reply.lines()
+    .filter(line => line.starts_with("SOUNDING "))
+    .sorted_by(line => thousandths(line, "position"))
+  var weighted = 0
+  for i, strip in strips {
+    weighted += thousandths(strip, "flow") * thousandths(soundings[i], "level")
+  }
+
+  expect thousandths(total, "mean-level") == (2 * weighted + flow) / (2 * flow)
 
   var doubts = List<Text>()
   if thousandths(total, "rise") > limits.rise { doubts.push("rise") }
@@ -214,13 +235,53 @@ test "another caller can watch an order and stop it" with scenarios {
 
 test "CROSS reports each sounding, then the strips, then the total" with scenarios {
   with_server(() => {
-    expect ask("a", "CROSS first=2 share=100\n").lines() == [
+    reply = ask("a", "CROSS first=2 share=100\n")
+    expect reply.lines() == [
       "SOUNDING position=15.000 depth=2.442 speed=1.280 level=5.000 line=9.443 angle=1.071",
       "SOUNDING position=45.000 depth=2.873 speed=1.426 level=5.000 line=9.876 angle=1.564",
       "STRIP from=0.000 to=30.000 position=15.000 depth=2.442 speed=1.280 flow=93.773 share=43.278",
       "STRIP from=30.000 to=60.000 position=45.000 depth=2.873 speed=1.426 flow=122.907 share=56.723",
-      "OK flow=216.680 strips=2 first-level=5.000 last-level=5.000 rise=0.000 fall=0.000 verdict=good",
+      "OK flow=216.680 strips=2 number=1 start={whole(reply, "start")} end={whole(reply, "end")}"
+        + " mean-level=5.000 first-level=5.000 last-level=5.000 rise=0.000 fall=0.000 verdict=good",
     ]
+  })
+}
+
+test "only finished crossings are numbered, and they're timed by the clock of STATUS"
+    with scenarios {
+  with_server(() => {
+    expect ask("a", "SOUND 27.5\n").starts_with("OK ")
+    _ = send("a", "CROSS\n")
+    expect send("b", "STOP\n") == "OK\n"
+    expect ask("a", "").ends_with("ERR stopped\n")
+
+    before = whole(send("b", "STATUS\n"), "time")
+    total = last_line(ask("a", "CROSS first=2 share=100\n"))
+    after = whole(send("b", "STATUS\n"), "time")
+    (start, end) = (whole(total, "start"), whole(total, "end"))
+    expect before <= start < end <= after
+
+    fields = "flow=216.680 strips=2 number=1 start={start} end={end} mean-level=5.000"
+      + " first-level=5.000 last-level=5.000 rise=0.000 fall=0.000 verdict=good"
+    expect total == "OK {fields}"
+  })
+}
+
+test "a total's start and end are the times of its first and last levels" with scenarios {
+  with_server(() => {
+    // The river rises 1 mm a second.
+    since = whole(send("b", "RIVER 10 5000\nSTATUS\n"), "time")
+    wait(1s)
+    reply = ask("a", "CROSS first=2 share=100\n")
+    expect thousandths(reply, "first-level") == 5_000 + whole(reply, "start") - since
+    expect thousandths(reply, "last-level") == 5_000 + whole(reply, "end") - since
+  })
+}
+
+test "the mean level weights each sounding's level by its strip's flow" with scenarios {
+  with_server(() => {
+    total = last_line(cross_through("CROSS first=2 share=100", ["6"]))
+    expect number(total, "flow") == 296.06 and number(total, "mean-level") == 5.683
   })
 }
 
@@ -297,8 +358,8 @@ test "doubts come in the order rise, fall, share" with scenarios {
 
 test "a fall changes nothing in a report but its total" with scenarios {
   with_server(() => {
-    steady = ask("a", "CROSS\n").lines()
-    surged = cross_through("CROSS rise=6", ["6", "5"]).lines()
+    steady = without_number_and_times(ask("a", "CROSS\n")).lines()
+    surged = without_number_and_times(cross_through("CROSS rise=6", ["6", "5"])).lines()
     expect surged[..surged.size - 1] == steady[..steady.size - 1]
     expect surged[surged.size - 1] == steady[steady.size - 1].replace(
       "rise=0.000 fall=0.000 verdict=good",
@@ -372,7 +433,11 @@ test "callers that compete for the machine each get the crossing that they'd get
       }
     }))
 
-    expect together == alone
+    expect together.map(without_number_and_times) == alone.map(without_number_and_times)
+
+    in_turn = (alone + together).sorted_by(reply => whole(reply, "start"))
+    expect in_turn.map(reply => whole(reply, "number")) == [1, 2, 3, 4, 5, 6]
+    expect every i in 1..6 { whole(in_turn[i - 1], "end") < whole(in_turn[i], "start") }
   })
 }
 

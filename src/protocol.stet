@@ -4,6 +4,7 @@ import ./gauging { Gauging, ChangeLimit, ShareLimit }
 import ./river { River }
 import ./sounding { Sounding }
 import ./state { News, Order, Refusal, State }
+import ./total { Total }
 import ./units { Level, Position, Seconds, decimal, parse_decimal }
 
 pub type Command = status | truth | river(level: Level, duration: Seconds) | order(Order) | stop
@@ -82,7 +83,7 @@ pub fn refusal_reply(refusal: Refusal) -> Text {
 pub fn news_reply(news: News) -> Text {
   match news {
     :progress(sounding) => "SOUNDING {sounding_fields(sounding)}\n"
-    :gauged(gauging) => gauging_reply(gauging)
+    :gauged(gauging, total) => gauging_reply(gauging, total)
     :sounded(sounding) => "OK {sounding_fields(sounding)}\n"
     :stopped => "ERR stopped\n"
   }
@@ -95,7 +96,7 @@ fn sounding_fields(sounding: Sounding) -> Text {
     + " line={decimal(bottom.line)} angle={decimal(bottom.angle)}"
 }
 
-fn gauging_reply(gauging: Gauging) -> Text {
+fn gauging_reply(gauging: Gauging, total: Total) -> Text {
   var reply = ""
   for strip in gauging.strips {
     sounding = strip.sounding
@@ -105,14 +106,19 @@ fn gauging_reply(gauging: Gauging) -> Text {
     reply.add(" share={decimal(gauging.share(strip))}\n")
   }
 
-  watch = gauging.watch
-  reply.add("OK flow={decimal(gauging.flow)} strips={gauging.strips.size}")
-  reply.add(" first-level={decimal(watch.first)} last-level={decimal(watch.latest)}")
-  reply.add(" rise={decimal(watch.rise)} fall={decimal(watch.fall)}")
+  reply + "OK {total_fields(total)}\n"
+}
 
-  doubts = gauging.doubts().map(doubt => doubt.name)
-  verdict = if doubts.is_empty() { "good" } else { "doubtful doubts={doubts.join(",")}" }
-  reply + " verdict={verdict}\n"
+fn total_fields(total: Total) -> Text {
+  "flow={decimal(total.flow)} strips={total.strips} number={total.number}"
+    + " start={total.start} end={total.end} mean-level={decimal(total.mean_level)}"
+    + " first-level={decimal(total.first_level)} last-level={decimal(total.last_level)}"
+    + " rise={decimal(total.rise)} fall={decimal(total.fall)}"
+    + " verdict={verdict(total.doubts.map(doubt => doubt.name))}"
+}
+
+fn verdict(doubts: [Str]) -> Text {
+  if doubts.is_empty() { "good" } else { "doubtful doubts={doubts.join(",")}" }
 }
 
 pub fn status_reply(state: State) -> Text {

@@ -7,6 +7,7 @@ import ./crossing { Crossing, Plan }
 import ./gauging { Gauging }
 import ./river { River }
 import ./sounding { Sounder, Sounding }
+import ./total { Total }
 import ./units { Level, Position, Seconds }
 
 const news_added = tasks.Notify.new()
@@ -18,16 +19,17 @@ pub type Order = sound(Position) | cross(Plan)
 pub type Refusal = busy | beyond_far_bank
 
 // Each order ends with one piece of news, and only `progress` comes before that.
-pub type News = progress(Sounding) | sounded(Sounding) | gauged(Gauging) | stopped
+pub type News = progress(Sounding) | sounded(Sounding) | gauged(Gauging, Total) | stopped
 
 type Work = sounding(Sounder) | crossing(Crossing)
-type Job { order: OrderId, work: Work }
+type Job { order: OrderId, start: Int, work: Work }
 
 pub type State {
   pub readonly cableway: Cableway,
   pub readonly time: Int = 0,  // simulated seconds since the server started
   job: Job? = none,
   last_order: OrderId = 0,
+  finished_crossings: Int = 0,
 
   // News outlives its job, so a caller that reads slowly doesn't hold up the machine.
   news: Table<OrderId, List<News>> = Table(),
@@ -41,6 +43,10 @@ pub type State {
   claim every order: OrderId {
     if @news.has(order) { order <= @last_order }
   }
+
+  // Each finished crossing had an order of its own, so their numbers can't run out first.
+  claim 0 <= @finished_crossings <= @last_order
+  claim if @job is not none { @finished_crossings < @last_order }
 
   // A crossing spans this river, and no change of level gets past it.
   claim if @job is some(job) and job.work is :crossing(crossing) {
@@ -102,7 +108,10 @@ spec fn is_told(work: Work, job: Job?, was: [News], now: [News]) -> Bool {
         and crossing.sounder is some(sounder)
         and sounder.ends_in(sounding)
       :sounded(sounding) => job is none and work is :sounding(sounder) and sounder.ends_in(sounding)
-      :gauged(gauging) => job is none and work is :crossing(crossing) and crossing.ends_in(gauging)
+      :gauged(gauging, total) => job is none
+        and work is :crossing(crossing)
+        and crossing.ends_in(gauging)
+        and total.sums_up(gauging)
       :stopped => job is none
     }
   }
@@ -123,10 +132,10 @@ spec fn starts(work: Work, order: Order, level: Level) -> Bool {
   }
 }
 
-// The job keeps its caller and what was asked for, and a crossing forgets no level and invents
-// none.
+// The job keeps its caller, its start and what was asked for, and a crossing forgets no level and
+// invents none.
 spec fn carries_on(before: Job, after: Job, level: Level) -> Bool {
-  after.order == before.order and match before.work {
+  after.order == before.order and after.start == before.start and match before.work {
     :sounding(was) => after.work is :sounding(now) and now.position == was.position
     :crossing(was) => after.work is :crossing(now)
       and now.plan == was.plan
@@ -183,7 +192,10 @@ pub fn State.place(edit self, order: Order) -> OrderId fails Refusal {
   claim if succeeds { result > old @last_order and @unread(result).is_empty() }
   claim if succeeds { keeps_other_news(old self, self, result) }
   claim if succeeds {
-    @job is some(job) and job.order == result and starts(job.work, order, @cableway.river.level)
+    @job is some(job)
+      and job.order == result
+      and job.start == @time
+      and starts(job.work, order, @cableway.river.level)
   }
 
   work: Work = match order {
@@ -194,7 +206,7 @@ pub fn State.place(edit self, order: Order) -> OrderId fails Refusal {
 
   if @is_busy() { fail Refusal.busy }
   @last_order += 1
-  @job = Job { order: @last_order, work }
+  @job = Job { order: @last_order, start: @time, work }
   @news.put(@last_order, [])
   @last_order
 }
@@ -233,11 +245,14 @@ pub fn State.tick(edit self, edit tx: Tx) {
       and (to - @cableway.position).abs() < (to - old @cableway.position).abs()
   }
 
-  // Time alone never stops a job, and a sounding is from where the trolley is.
+  // Time alone never stops a job, a sounding is from where the trolley is, and a total has the next
+  // number and the times of its own crossing.
   claim if old @job is some(job) and @unread(job.order).size > (old self).unread(job.order).size {
     match @unread(job.order)[(old self).unread(job.order).size] {
       :progress(sounding) | :sounded(sounding) => sounding.position == @cableway.position
-      :gauged(_) => true
+      :gauged(_, total) => total.number == old @finished_crossings + 1
+        and total.start == job.start
+        and total.end == old @time
       :stopped => false
     }
   }
@@ -262,7 +277,11 @@ fn State.advance_job(edit self, edit tx: Tx) -> Motion? {
     :crossing(crossing) => match crossing.advance(readings) {
       :move(motion) => return motion
       :sounded(sounding) => @tell(edit tx, :progress(sounding))
-      :done(gauging) => @finish(edit tx, :gauged(gauging))
+      :done(gauging) => {
+        total = Total(gauging, @finished_crossings + 1, job.start, @time)
+        @finish(edit tx, :gauged(gauging, total))
+        @finished_crossings = total.number
+      }
     }
   }
 
