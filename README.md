@@ -43,6 +43,7 @@ Positions are from the left bank. Levels are from the lowest point of the bed: t
 | `STATUS` | Gives `time`, `machine` (`idle` or `busy`), `width`, `level`, `position`, `line`, `angle` and `meter` (`dry` or `wet`). |
 | `RIVER level seconds` | Moves the water steadily to a level from 4 to 10 m, over 0 to 604800 seconds. `RIVER 9 3600` is a flood. |
 | `TRUTH` | Gives the `level` and the real `flow` right now, to check a gauging against. |
+| `GAUGINGS` | Sends a line for each gauging in the book, oldest first: `GAUGING used=yes` or `GAUGING used=no`, then all that followed `OK` in its total. It ends `OK gaugings=N used=N`. |
 
 | Option of `CROSS` | Range | Default | Meaning |
 |-|-|-|-|
@@ -67,6 +68,14 @@ order. `ERR bad-argument` comes with the command's usage. When the server stops,
 under way and any that are waiting behind it get `ERR shutdown`. The connection is closed after
 `ERR unknown-command`, `ERR too-long` (over 256 bytes) and `ERR full` (too many callers), and after
 a minute's silence between commands.
+
+## The book
+A crossing enters the book as it finishes, whether or not its caller reads the total. Single
+soundings and unfinished crossings don't. All callers share the book, and can use it while the
+machine is busy. Each reply shows it at one moment. A restart empties it.
+
+A good gauging starts as used, and a doubtful one as unused. The book holds 1,000. To make room for
+another, the oldest unused gauging goes, or the oldest of all if every one is used.
 
 ## Limits
 - `good` says that the order's limits were kept, and not that the flow is right. A share is of the

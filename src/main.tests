@@ -247,7 +247,7 @@ test "CROSS reports each sounding, then the strips, then the total" with scenari
   })
 }
 
-test "only finished crossings are numbered, and they're timed by the clock of STATUS"
+test "only finished crossings are numbered and kept, and they're timed by the clock of STATUS"
     with scenarios {
   with_server(() => {
     expect ask("a", "SOUND 27.5\n").starts_with("OK ")
@@ -264,6 +264,7 @@ test "only finished crossings are numbered, and they're timed by the clock of ST
     fields = "flow=216.680 strips=2 number=1 start={start} end={end} mean-level=5.000"
       + " first-level=5.000 last-level=5.000 rise=0.000 fall=0.000 verdict=good"
     expect total == "OK {fields}"
+    expect ask("b", "GAUGINGS\n") == "GAUGING used=yes {fields}\nOK gaugings=1 used=1\n"
   })
 }
 
@@ -377,6 +378,32 @@ test "the limit on a fall is from 0 to 6 m, and is given once" with scenarios {
 
     expect ask("a", "CROSS first=2 share=100 fall=0\n")
       .ends_with(" rise=0.000 fall=0.000 verdict=good\n")
+  })
+}
+
+test "a fresh server has no gaugings" with scenarios {
+  with_server(() => { expect send("a", "GAUGINGS\n") == "OK gaugings=0 used=0\n" })
+}
+
+test "the book's commands give their usage for a bad argument" with scenarios {
+  with_server(() => {
+    expect send("a", "GAUGINGS 1\n") == "ERR bad-argument usage: GAUGINGS\n"
+  })
+}
+
+// The line that GAUGINGS should have for the crossing that got this reply.
+fn listed(reply: Str, used: Str) -> Text {
+  "GAUGING used={used} {last_line(reply).trim_prefix("OK ")}"
+}
+
+test "GAUGINGS repeats every caller's totals, oldest first, even after they've left"
+    with scenarios {
+  with_server(() => {
+    doubtful = cross_through("CROSS first=2 extra=0", ["4.7", "5.1"])
+    close("a")
+    good = ask("b", "CROSS first=1 share=100\n")
+    expect ask("c", "GAUGINGS\n").lines()
+      == [listed(doubtful, used: "no"), listed(good, used: "yes"), "OK gaugings=2 used=1"]
   })
 }
 
@@ -499,6 +526,7 @@ table Waiting | line: Str    | reply_start: Str {
   truth       | "TRUTH"      | "OK level="
   river       | "RIVER 9 60" | "OK"
   stop        | "STOP"       | "OK"
+  gaugings    | "GAUGINGS"   | "OK gaugings=0"
   mistake     | "SOUND"      | "ERR bad-argument"
 }
 

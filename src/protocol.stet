@@ -1,4 +1,5 @@
 // The words on the wire. README.md describes them for callers.
+import ./book { Book }
 import ./crossing { ExtraCount, Plan, SoundingCount }
 import ./gauging { Gauging, ChangeLimit, ShareLimit }
 import ./river { River }
@@ -7,7 +8,13 @@ import ./state { News, Order, Refusal, State }
 import ./total { Total }
 import ./units { Level, Position, Seconds, decimal, parse_decimal }
 
-pub type Command = status | truth | river(level: Level, duration: Seconds) | order(Order) | stop
+pub type Command =
+  | status
+  | truth
+  | river(level: Level, duration: Seconds)
+  | order(Order)
+  | stop
+  | gaugings
 
 table Verb | usage: Str {
   status   | "STATUS"
@@ -16,6 +23,7 @@ table Verb | usage: Str {
   sound    | "SOUND 0..WIDTH"
   cross    | "CROSS [first=1..500] [extra=0..500] [share=1..100] [rise=0..6] [fall=0..6]"
   stop     | "STOP"
+  gaugings | "GAUGINGS"
 }
 
 pub type ParseError = unknown_command | bad_argument(usage: Text)
@@ -32,6 +40,7 @@ fn parse_arguments(verb: Verb, arguments: [Str]) -> Command? {
     :status => if arguments.is_empty() { :status } else { none }
     :truth => if arguments.is_empty() { :truth } else { none }
     :stop => if arguments.is_empty() { :stop } else { none }
+    :gaugings => if arguments.is_empty() { :gaugings } else { none }
     :sound => {
       [position] = arguments else return none
       :order(:sound(try Position.of(try parse_decimal(position))))
@@ -134,4 +143,14 @@ pub fn status_reply(state: State) -> Text {
 
 pub fn truth_reply(river: River) -> Text {
   "OK level={decimal(river.level)} flow={decimal(river.true_flow())}\n"
+}
+
+pub fn gaugings_reply(book: Book) -> Text {
+  var reply = ""
+  for entry in book.entries {
+    used = if entry.is_used { "yes" } else { "no" }
+    reply.add("GAUGING used={used} {total_fields(entry.total)}\n")
+  }
+
+  reply + "OK gaugings={book.entries.size} used={book.entries.count(entry => entry.is_used)}\n"
 }

@@ -1,7 +1,8 @@
-// The state that all connections share: one cableway, the order that it's working on, and the news
-// that each caller has yet to be sent.
+// The state that all connections share: one cableway, the order that it's working on, the news that
+// each caller has yet to be sent, and the book of gaugings.
 import shared_state { SharedState, Table, Tx, Visitor }
 import tasks
+import ./book { Book }
 import ./cableway { Cableway, Motion, travels_dry }
 import ./crossing { Crossing, Plan }
 import ./gauging { Gauging }
@@ -29,10 +30,12 @@ pub type State {
   pub readonly time: Int = 0,  // simulated seconds since the server started
   job: Job? = none,
   last_order: OrderId = 0,
-  finished_crossings: Int = 0,
 
   // News outlives its job, so a caller that reads slowly doesn't hold up the machine.
   news: Table<OrderId, List<News>> = Table(),
+
+  // It's frozen so that each beat of the clock doesn't copy it.
+  pub readonly book: Frozen<Book> = Frozen.of(Book()),
 }
   claim if @job is some(job) and job.work is :sounding(sounder) {
     sounder.position <= @cableway.river.width
@@ -45,8 +48,8 @@ pub type State {
   }
 
   // Each finished crossing had an order of its own, so their numbers can't run out first.
-  claim 0 <= @finished_crossings <= @last_order
-  claim if @job is not none { @finished_crossings < @last_order }
+  claim @book.last_number <= @last_order
+  claim if @job is not none { @book.last_number < @last_order }
 
   // A crossing spans this river, and no change of level gets past it.
   claim if @job is some(job) and job.work is :crossing(crossing) {
@@ -91,6 +94,9 @@ pub type State {
       }
     }
   }
+
+  // Only a crossing that finishes changes the book.
+  claim every pub method except [tick] { @book == old @book }
 
 // The news that a caller has yet to be sent.
 spec fn State.unread(self, order: OrderId) -> [News] { @news.get(order) else [] }
@@ -245,16 +251,23 @@ pub fn State.tick(edit self, edit tx: Tx) {
       and (to - @cableway.position).abs() < (to - old @cableway.position).abs()
   }
 
-  // Time alone never stops a job, a sounding is from where the trolley is, and a total has the next
-  // number and the times of its own crossing.
+  // Time alone never stops a job, a sounding is from where the trolley is, and a total has the
+  // times of its own crossing.
   claim if old @job is some(job) and @unread(job.order).size > (old self).unread(job.order).size {
     match @unread(job.order)[(old self).unread(job.order).size] {
       :progress(sounding) | :sounded(sounding) => sounding.position == @cableway.position
-      :gauged(_, total) => total.number == old @finished_crossings + 1
-        and total.start == job.start
-        and total.end == old @time
+      :gauged(_, total) => total.start == job.start and total.end == old @time
       :stopped => false
     }
+  }
+
+  // The book gains just the total that's queued for a caller, in the same second.
+  claim if old @job is some(job)
+      and @job is none
+      and @unread(job.order).last() is some(:gauged(_, total)) {
+    @book.has_gained(old @book.value, total)
+  } else {
+    @book == old @book
   }
 
   motion = @advance_job(edit tx) else :lift
@@ -278,9 +291,9 @@ fn State.advance_job(edit self, edit tx: Tx) -> Motion? {
       :move(motion) => return motion
       :sounded(sounding) => @tell(edit tx, :progress(sounding))
       :done(gauging) => {
-        total = Total(gauging, @finished_crossings + 1, job.start, @time)
+        total = Total(gauging, @book.last_number + 1, job.start, @time)
         @finish(edit tx, :gauged(gauging, total))
-        @finished_crossings = total.number
+        @book.edit_value(book => book.add(total))
       }
     }
   }

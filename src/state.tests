@@ -21,3 +21,20 @@ test "a withdrawn order leaves nothing behind, and the meter comes out of the wa
   expect not state.is_busy() and state.news.is_empty()
   expect state.cableway.readings().speed is none
 }
+
+test "a finished crossing is in the book though its total is never read, and a withdrawn one isn't" {
+  var state = idle(), tx = Tx.for_test()
+  plan = Plan { first: 2, extra: 0 }
+  unfinished = state.place(:cross(plan))
+  while not state.has_news(unfinished) { state.tick(edit tx) }
+  state.withdraw(unfinished)
+
+  unread = state.place(:cross(plan))
+  while state.is_busy() {
+    expect state.book.entries.is_empty()
+    state.tick(edit tx)
+  }
+
+  state.withdraw(unread)
+  expect state.book.entries.map(entry => entry.total.number) == [1]
+}

@@ -3,6 +3,7 @@ import net
 import shared_state
 import tasks
 import server/listener
+import ./book { Book }
 import ./protocol { Command }
 import ./state { News, Order, OrderId, Shared, State, news_for }
 import ./units { Level, Seconds }
@@ -61,8 +62,11 @@ fn run_command(edit connection: listener.Connection, command: Command) {
       connection.send("OK\n")
     }
     :order(order) => run_order(edit connection, order)
+    :gaugings => connection.send(protocol.gaugings_reply(book_now().value))
   }
 }
+
+fn book_now() -> Frozen<Book> { shared_state.read(Shared, state => state.book) }
 
 fn change_river(level: Level, duration: Seconds) {
   shared_state.change(Shared, (state, _) => state.change_river(level, duration))
