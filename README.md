@@ -44,6 +44,8 @@ Positions are from the left bank. Levels are from the lowest point of the bed: t
 | `RIVER level seconds` | Moves the water steadily to a level from 4 to 10 m, over 0 to 604800 seconds. `RIVER 9 3600` is a flood. |
 | `TRUTH` | Gives the `level` and the real `flow` right now, to check a gauging against. |
 | `GAUGINGS` | Sends a line for each gauging in the book, oldest first: `GAUGING used=yes` or `GAUGING used=no`, then all that followed `OK` in its total. It ends `OK gaugings=N used=N`. |
+| `ACCEPT number` | Makes a gauging used. It answers `OK`, even if it already was, or `ERR no-gauging` if the book doesn't hold it. |
+| `REJECT number` | Makes a gauging unused, and answers in the same way. |
 
 | Option of `CROSS` | Range | Default | Meaning |
 |-|-|-|-|
@@ -74,8 +76,9 @@ A crossing enters the book as it finishes, whether or not its caller reads the t
 soundings and unfinished crossings don't. All callers share the book, and can use it while the
 machine is busy. Each reply shows it at one moment. A restart empties it.
 
-A good gauging starts as used, and a doubtful one as unused. The book holds 1,000. To make room for
-another, the oldest unused gauging goes, or the oldest of all if every one is used.
+A good gauging starts as used, and a doubtful one as unused. `ACCEPT` and `REJECT` overrule that,
+but don't change its verdict. The book holds 1,000. To make room for another, the oldest unused
+gauging goes, or the oldest of all if every one is used.
 
 ## Limits
 - `good` says that the order's limits were kept, and not that the flow is right. A share is of the
@@ -129,7 +132,7 @@ Of the machine, whatever the callers and the river do:
 **Where the proofs stop:**
 - They start from a command once it's parsed, and end where a result is put into words and sent.
 - The rules about the machine hold for each public method of `State`, including any that's added
-  later. Only the six small functions that src/main.stet lists may call `shared_state.change`. One
+  later. Only the seven small functions that src/main.stet lists may call `shared_state.change`. One
   of those that replaced the whole state, or a function in src/state.stet that edited it without
   calling such a method, would go around the rules. There is none.
 - The prover can't follow `pow`, `cos`, `atan` and the like, so the code holds their answers between

@@ -1,5 +1,5 @@
 // The book of gaugings: the totals of finished crossings, and which of them the rating uses.
-import ./total { Total }
+import ./total { GaugingNumber, Total }
 
 const capacity = 1_000
 
@@ -53,4 +53,24 @@ spec fn is_first_to_go(entries: [Entry], at: Int) -> Bool {
   } else {
     not entries[at].is_used and entries[..at].all(entry => entry.is_used)
   }
+}
+
+// Makes a gauging used or unused. Returns false if the book doesn't hold it.
+pub fn Book.mark(edit self, number: GaugingNumber, is_used: Bool) -> Bool {
+  claim result == (old @entries).any(entry => entry.total.number == number)
+  claim @has_marked(old self, number, is_used)
+
+  at = @entries.find_where(entry => entry.total.number == number) else return false
+  @entries[at].is_used = is_used
+  true
+}
+
+// This book has the same totals as `before`, verdicts and all, and only that gauging is marked.
+pub spec fn Book.has_marked(self, before: Book, number: Int, is_used: Bool) -> Bool {
+  @last_number == before.last_number
+    and @entries.size == before.entries.size
+    and every i, was in before.entries {
+      @entries[i].total == was.total
+        and @entries[i].is_used == if was.total.number == number { is_used } else { was.is_used }
+    }
 }

@@ -16,6 +16,7 @@ import ./talk
 claim never uses shared_state.change except [
   talk.change_river,
   talk.stop,
+  talk.mark,
   talk.take_news,
   talk.place,
   talk.withdraw,
@@ -28,9 +29,11 @@ claim never uses State.take_news except [talk.run_order]
 claim never uses protocol.news_reply except [talk.run_order]
 claim never uses State.withdraw except [talk.run_order]
 
-// Only a caller stops the machine or changes the river, and only the clock lets time pass.
+// Only a caller stops the machine, changes the river or marks a gauging, and only the clock lets
+// time pass.
 claim never uses State.stop except [talk.handle_connection]
 claim never uses State.change_river except [talk.handle_connection]
+claim never uses State.mark except [talk.handle_connection]
 claim never uses State.tick except [clock.run]
 
 const first_level = 5_000

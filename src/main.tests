@@ -382,12 +382,20 @@ test "the limit on a fall is from 0 to 6 m, and is given once" with scenarios {
 }
 
 test "a fresh server has no gaugings" with scenarios {
-  with_server(() => { expect send("a", "GAUGINGS\n") == "OK gaugings=0 used=0\n" })
+  with_server(() => {
+    expect send("a", "GAUGINGS\n") == "OK gaugings=0 used=0\n"
+    expect send("a", "ACCEPT 1\n") == "ERR no-gauging\n"
+    expect send("a", "REJECT 99999999999999999999\n") == "ERR no-gauging\n"
+  })
 }
 
 test "the book's commands give their usage for a bad argument" with scenarios {
   with_server(() => {
     expect send("a", "GAUGINGS 1\n") == "ERR bad-argument usage: GAUGINGS\n"
+    expect send("a", "ACCEPT all\n") == "ERR bad-argument usage: ACCEPT NUMBER\n"
+    for line in ["REJECT 0\n", "REJECT 1.5\n", "REJECT\n"] {
+      expect send("a", line) == "ERR bad-argument usage: REJECT NUMBER\n"
+    }
   })
 }
 
@@ -404,6 +412,42 @@ test "GAUGINGS repeats every caller's totals, oldest first, even after they've l
     good = ask("b", "CROSS first=1 share=100\n")
     expect ask("c", "GAUGINGS\n").lines()
       == [listed(doubtful, used: "no"), listed(good, used: "yes"), "OK gaugings=2 used=1"]
+  })
+}
+
+test "ACCEPT and REJECT change only whether a gauging is used, and may be repeated" with scenarios {
+  with_server(() => {
+    doubtful = ask("a", "CROSS first=1 extra=0\n")
+    good = ask("a", "CROSS first=1 share=100\n")
+    expect send("b", "ACCEPT 1\naccept 1\n") == "OK\nOK\n"
+    expect ask("a", "GAUGINGS\n").lines()
+      == [listed(doubtful, used: "yes"), listed(good, used: "yes"), "OK gaugings=2 used=2"]
+
+    expect send("b", "REJECT 2\nreject 2\n") == "OK\nOK\n"
+    expect ask("a", "GAUGINGS\n").lines()
+      == [listed(doubtful, used: "yes"), listed(good, used: "no"), "OK gaugings=2 used=1"]
+  })
+}
+
+test "a full book makes room by dropping its oldest unused gauging, or else its oldest"
+    with scenarios {
+  set_time_limit(120s)
+  scenarios.run(main, settings: ["--listen", "127.0.0.1:8090", "--pace", "3600"], () => {
+    (good, doubtful) = ("CROSS first=1 share=100\n", "CROSS first=1 extra=0\n")
+    for _ in 0..1_000 { _ = ask("a", good) }
+    expect send("a", "REJECT 7\nREJECT 3\n") == "OK\nOK\n"
+
+    var held = List.filled_by(1_000, i => i + 1)
+    turns = [(good, 3, 999), (good, 7, 1_000), (doubtful, 1, 999), (good, 1_003, 1_000)]
+    for i, (order, gone, used) in turns {
+      expect whole(ask("a", order), "number") == 1_001 + i
+      expect ask("a", "ACCEPT {gone}\n") == "ERR no-gauging\n"
+
+      held = held.filter(number => number != gone) + [1_001 + i]
+      listing = ask("a", "GAUGINGS\n").lines()
+      expect listing[..1_000].map(line => whole(line, "number")) == held
+      expect listing[1_000..] == ["OK gaugings=1000 used={used}"]
+    }
   })
 }
 
@@ -527,6 +571,7 @@ table Waiting | line: Str    | reply_start: Str {
   river       | "RIVER 9 60" | "OK"
   stop        | "STOP"       | "OK"
   gaugings    | "GAUGINGS"   | "OK gaugings=0"
+  accept      | "ACCEPT 1"   | "ERR no-gauging"
   mistake     | "SOUND"      | "ERR bad-argument"
 }
 

@@ -5,7 +5,7 @@ import ./gauging { Gauging, ChangeLimit, ShareLimit }
 import ./river { River }
 import ./sounding { Sounding }
 import ./state { News, Order, Refusal, State }
-import ./total { Total }
+import ./total { GaugingNumber, Total }
 import ./units { Level, Position, Seconds, decimal, parse_decimal }
 
 pub type Command =
@@ -15,6 +15,8 @@ pub type Command =
   | order(Order)
   | stop
   | gaugings
+  | mark(number: GaugingNumber, is_used: Bool)
+  | mark_missing  // with a number that's too large for any gauging to have
 
 table Verb | usage: Str {
   status   | "STATUS"
@@ -24,6 +26,8 @@ table Verb | usage: Str {
   cross    | "CROSS [first=1..500] [extra=0..500] [share=1..100] [rise=0..6] [fall=0..6]"
   stop     | "STOP"
   gaugings | "GAUGINGS"
+  accept   | "ACCEPT NUMBER"
+  reject   | "REJECT NUMBER"
 }
 
 pub type ParseError = unknown_command | bad_argument(usage: Text)
@@ -50,7 +54,17 @@ fn parse_arguments(verb: Verb, arguments: [Str]) -> Command? {
       [level, duration] = arguments else return none
       :river(try Level.of(try parse_decimal(level)), try Seconds.of(try duration.to_int()))
     }
+    :accept => parse_mark(arguments, is_used: true)
+    :reject => parse_mark(arguments, is_used: false)
   }
+}
+
+fn parse_mark(arguments: [Str], is_used: Bool) -> Command? {
+  [word] = arguments else return none
+  if word.to_int() is some(number) { return :mark(try GaugingNumber.of(number), is_used) }
+
+  digits = word.trim_prefix("+").bytes
+  if not digits.is_empty() and digits.all(byte => byte.is_digit()) { :mark_missing } else { none }
 }
 
 fn parse_plan(arguments: [Str]) -> Plan? {
@@ -81,6 +95,7 @@ pub fn parse_error_reply(error: ParseError) -> Text {
 }
 
 pub const shutdown_reply = "ERR shutdown\n"
+pub const no_gauging_reply = "ERR no-gauging\n"
 
 pub fn refusal_reply(refusal: Refusal) -> Text {
   match refusal {

@@ -45,6 +45,11 @@ test "a command with bad arguments is refused" {
     "RIVER 5 -1",
     "RIVER 5 604801",
     "RIVER NaN 1",
+    "ACCEPT -1",
+    "ACCEPT +",
+    "ACCEPT 1 2",
+    "ACCEPT -99999999999999999999",
+    "ACCEPT 99999999999999999999.5",
   )
   expect parse(line) fails :bad_argument(_)
 }

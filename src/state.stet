@@ -8,7 +8,7 @@ import ./crossing { Crossing, Plan }
 import ./gauging { Gauging }
 import ./river { River }
 import ./sounding { Sounder, Sounding }
-import ./total { Total }
+import ./total { GaugingNumber, Total }
 import ./units { Level, Position, Seconds }
 
 const news_added = tasks.Notify.new()
@@ -95,8 +95,8 @@ pub type State {
     }
   }
 
-  // Only a crossing that finishes changes the book.
-  claim every pub method except [tick] { @book == old @book }
+  // The book changes only when a crossing finishes, or a caller accepts or rejects a gauging.
+  claim every pub method except [tick, mark] { @book == old @book }
 
 // The news that a caller has yet to be sent.
 spec fn State.unread(self, order: OrderId) -> [News] { @news.get(order) else [] }
@@ -236,6 +236,17 @@ pub fn State.stop(edit self, edit tx: Tx) {
   claim if old @job is some(job) { @unread(job.order).last() is some(:stopped) }
 
   @finish(edit tx, :stopped)
+}
+
+// Makes a gauging used or unused. Returns false if the book doesn't hold it.
+pub fn State.mark(edit self, number: GaugingNumber, is_used: Bool) -> Bool {
+  claim result == (old @book).entries.any(entry => entry.total.number == number)
+  claim @book.has_marked(old @book.value, number, is_used)
+
+  // The machine, the river and every order go on as they were.
+  claim identical(self, State { ..old self, book: @book })
+
+  @book.edit_value(book => book.mark(number, is_used))
 }
 
 // Lets one second pass. With nothing to do, the machine keeps the meter clear of the water.

@@ -6,6 +6,7 @@ import server/listener
 import ./book { Book }
 import ./protocol { Command }
 import ./state { News, Order, OrderId, Shared, State, news_for }
+import ./total { GaugingNumber }
 import ./units { Level, Seconds }
 
 const max_line_size = 256
@@ -29,6 +30,11 @@ pub fn handle_connection(edit connection: listener.Connection) {
   // The river is sent only where a RIVER command says.
   claim before State.change_river(_, level, duration) {
     last protocol.parse returned command and command == :river(level, duration)
+  }
+
+  // A gauging is accepted or rejected only as a caller says.
+  claim before State.mark(_, number, is_used) {
+    last protocol.parse returned command and command == :mark(number, is_used)
   }
 
   loop {
@@ -63,6 +69,10 @@ fn run_command(edit connection: listener.Connection, command: Command) {
     }
     :order(order) => run_order(edit connection, order)
     :gaugings => connection.send(protocol.gaugings_reply(book_now().value))
+    :mark(number, is_used) => {
+      connection.send(if mark(number, is_used) { "OK\n" } else { protocol.no_gauging_reply })
+    }
+    :mark_missing => connection.send(protocol.no_gauging_reply)
   }
 }
 
@@ -74,6 +84,10 @@ fn change_river(level: Level, duration: Seconds) {
 
 fn stop() {
   shared_state.change(Shared, (state, tx) => state.stop(edit tx))
+}
+
+fn mark(number: GaugingNumber, is_used: Bool) -> Bool {
+  shared_state.change(Shared, (state, _) => state.mark(number, is_used))
 }
 
 fn take_news(order: OrderId) -> List<News> {
