@@ -46,6 +46,7 @@ Positions are from the left bank. Levels are from the lowest point of the bed: t
 | `GAUGINGS` | Sends a line for each gauging in the book, oldest first: `GAUGING used=yes` or `GAUGING used=no`, then all that followed `OK` in its total. It ends `OK gaugings=N used=N`. |
 | `ACCEPT number` | Makes a gauging used. It answers `OK`, even if it already was, or `ERR no-gauging` if the book doesn't hold it. |
 | `REJECT number` | Makes a gauging unused, and answers in the same way. |
+| `RATING` | Sends `POINT level= flow= gaugings= doubtful=` for each point of the rating, lowest first. The last two count its gaugings, and the doubtful ones among them. It ends `OK points=N`. |
 
 | Option of `CROSS` | Range | Default | Meaning |
 |-|-|-|-|
@@ -79,6 +80,15 @@ machine is busy. Each reply shows it at one moment. A restart empties it.
 A good gauging starts as used, and a doubtful one as unused. `ACCEPT` and `REJECT` overrule that,
 but don't change its verdict. The book holds 1,000. To make room for another, the oldest unused
 gauging goes, or the oldest of all if every one is used.
+
+## The rating
+It's made of just the gaugings that are used now.
+1. Those with the same `mean-level` form a group. Groups are in order of level.
+2. While a group's average flow, unrounded, is no more than that of the group just below it, the two
+   join.
+3. Each group gives a point: the average `mean-level` and average flow of all its gaugings.
+
+A point and a `mean-level` are rounded to the nearest thousandth, with halves going up.
 
 ## Limits
 - `good` says that the order's limits were kept, and not that the flow is right. A share is of the

@@ -19,6 +19,10 @@ pub type Book {
 
 pub fn Book.new() -> Book { Book {} }
 
+pub fn Book.used(self) -> List<Total> {
+  @entries.filter(entry => entry.is_used).map(entry => entry.total)
+}
+
 pub fn Book.add(edit self, take total: Total) {
   require total.number - 1 == @last_number
   claim @has_gained(old self, total)

@@ -384,6 +384,7 @@ test "the limit on a fall is from 0 to 6 m, and is given once" with scenarios {
 test "a fresh server has no gaugings" with scenarios {
   with_server(() => {
     expect send("a", "GAUGINGS\n") == "OK gaugings=0 used=0\n"
+    expect send("a", "RATING\n") == "OK points=0\n"
     expect send("a", "ACCEPT 1\n") == "ERR no-gauging\n"
     expect send("a", "REJECT 99999999999999999999\n") == "ERR no-gauging\n"
   })
@@ -392,6 +393,7 @@ test "a fresh server has no gaugings" with scenarios {
 test "the book's commands give their usage for a bad argument" with scenarios {
   with_server(() => {
     expect send("a", "GAUGINGS 1\n") == "ERR bad-argument usage: GAUGINGS\n"
+    expect send("a", "RATING 1\n") == "ERR bad-argument usage: RATING\n"
     expect send("a", "ACCEPT all\n") == "ERR bad-argument usage: ACCEPT NUMBER\n"
     for line in ["REJECT 0\n", "REJECT 1.5\n", "REJECT\n"] {
       expect send("a", line) == "ERR bad-argument usage: REJECT NUMBER\n"
@@ -448,6 +450,71 @@ test "a full book makes room by dropping its oldest unused gauging, or else its 
       expect listing[..1_000].map(line => whole(line, "number")) == held
       expect listing[1_000..] == ["OK gaugings=1000 used={used}"]
     }
+  })
+}
+
+fn gauge_at(level: Str, soundings: Int = 2) {
+  expect send("a", "RIVER {level} 0\n") == "OK\n"
+  expect ask("a", "CROSS first={soundings} share=100\n").ends_with(" verdict=good\n")
+}
+
+test "the rating's points are in order of level" with scenarios {
+  with_server(() => {
+    for level in ["8", "5", "6"] { gauge_at(level) }
+    expect ask("b", "RATING\n").lines() == [
+      "POINT level=5.000 flow=216.680 gaugings=1 doubtful=0",
+      "POINT level=6.000 flow=368.432 gaugings=1 doubtful=0",
+      "POINT level=8.000 flow=761.105 gaugings=1 doubtful=0",
+      "OK points=3",
+    ]
+  })
+}
+
+test "gaugings at one level make one point" with scenarios {
+  with_server(() => {
+    for level in ["4", "5"] { gauge_at(level) }
+    gauge_at("5", soundings: 1)
+    expect ask("b", "RATING\n").lines() == [
+      "POINT level=4.000 flow=99.269 gaugings=1 doubtful=0",
+      "POINT level=5.000 flow=300.357 gaugings=2 doubtful=0",
+      "OK points=2",
+    ]
+  })
+}
+
+test "too high a flow joins those above it, but only while it's used" with scenarios {
+  with_server(() => {
+    gauge_at("4")
+    gauge_at("5", soundings: 1)
+    for level in ["5.2", "5.5", "6"] { gauge_at(level) }
+    joined = ask("b", "RATING\n")
+    expect joined.lines() == [
+      "POINT level=4.000 flow=99.269 gaugings=1 doubtful=0",
+      "POINT level=5.233 flow=305.694 gaugings=3 doubtful=0",
+      "POINT level=6.000 flow=368.432 gaugings=1 doubtful=0",
+      "OK points=3",
+    ]
+
+    expect send("b", "REJECT 2\n") == "OK\n"
+    expect ask("b", "RATING\n").lines() == [
+      "POINT level=4.000 flow=99.269 gaugings=1 doubtful=0",
+      "POINT level=5.200 flow=244.469 gaugings=1 doubtful=0",
+      "POINT level=5.500 flow=288.579 gaugings=1 doubtful=0",
+      "POINT level=6.000 flow=368.432 gaugings=1 doubtful=0",
+      "OK points=4",
+    ]
+
+    expect send("b", "ACCEPT 2\n") == "OK\n"
+    expect ask("b", "RATING\n") == joined
+  })
+}
+
+test "a point's level and flow are rounded with halves going up" with scenarios {
+  with_server(() => {
+    gauge_at("5", soundings: 1)
+    gauge_at("5.001")
+    expect ask("b", "RATING\n").lines()
+      == ["POINT level=5.001 flow=300.441 gaugings=2 doubtful=0", "OK points=1"]
   })
 }
 
@@ -572,6 +639,7 @@ table Waiting | line: Str    | reply_start: Str {
   stop        | "STOP"       | "OK"
   gaugings    | "GAUGINGS"   | "OK gaugings=0"
   accept      | "ACCEPT 1"   | "ERR no-gauging"
+  rating      | "RATING"     | "OK points=0"
   mistake     | "SOUND"      | "ERR bad-argument"
 }
 

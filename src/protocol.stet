@@ -2,6 +2,7 @@
 import ./book { Book }
 import ./crossing { ExtraCount, Plan, SoundingCount }
 import ./gauging { Gauging, ChangeLimit, ShareLimit }
+import ./rating { Rating }
 import ./river { River }
 import ./sounding { Sounding }
 import ./state { News, Order, Refusal, State }
@@ -17,6 +18,7 @@ pub type Command =
   | gaugings
   | mark(number: GaugingNumber, is_used: Bool)
   | mark_missing  // with a number that's too large for any gauging to have
+  | rating
 
 table Verb | usage: Str {
   status   | "STATUS"
@@ -28,6 +30,7 @@ table Verb | usage: Str {
   gaugings | "GAUGINGS"
   accept   | "ACCEPT NUMBER"
   reject   | "REJECT NUMBER"
+  rating   | "RATING"
 }
 
 pub type ParseError = unknown_command | bad_argument(usage: Text)
@@ -45,6 +48,7 @@ fn parse_arguments(verb: Verb, arguments: [Str]) -> Command? {
     :truth => if arguments.is_empty() { :truth } else { none }
     :stop => if arguments.is_empty() { :stop } else { none }
     :gaugings => if arguments.is_empty() { :gaugings } else { none }
+    :rating => if arguments.is_empty() { :rating } else { none }
     :sound => {
       [position] = arguments else return none
       :order(:sound(try Position.of(try parse_decimal(position))))
@@ -168,4 +172,14 @@ pub fn gaugings_reply(book: Book) -> Text {
   }
 
   reply + "OK gaugings={book.entries.size} used={book.entries.count(entry => entry.is_used)}\n"
+}
+
+pub fn rating_reply(rating: Rating) -> Text {
+  var reply = ""
+  for point in rating.points {
+    reply.add("POINT level={decimal(point.level)} flow={decimal(point.flow)}")
+    reply.add(" gaugings={point.gaugings} doubtful={point.doubtful}\n")
+  }
+
+  reply + "OK points={rating.points.size}\n"
 }

@@ -5,6 +5,7 @@ import tasks
 import server/listener
 import ./book { Book }
 import ./protocol { Command }
+import ./rating { Rating }
 import ./state { News, Order, OrderId, Shared, State, news_for }
 import ./total { GaugingNumber }
 import ./units { Level, Seconds }
@@ -73,6 +74,7 @@ fn run_command(edit connection: listener.Connection, command: Command) {
       connection.send(if mark(number, is_used) { "OK\n" } else { protocol.no_gauging_reply })
     }
     :mark_missing => connection.send(protocol.no_gauging_reply)
+    :rating => connection.send(protocol.rating_reply(Rating(book_now().value)))
   }
 }
 
