@@ -47,6 +47,7 @@ Positions are from the left bank. Levels are from the lowest point of the bed: t
 | `ACCEPT number` | Makes a gauging used. It answers `OK`, even if it already was, or `ERR no-gauging` if the book doesn't hold it. |
 | `REJECT number` | Makes a gauging unused, and answers in the same way. |
 | `RATING` | Sends `POINT level= flow= gaugings= doubtful=` for each point of the rating, lowest first. The last two count its gaugings, and the doubtful ones among them. It ends `OK points=N`. |
+| `FLOW [level]` | Gives the `level`, `flow` and `verdict` by the rating, for a level from 4 to 10 m, or else for the river's level now. |
 
 | Option of `CROSS` | Range | Default | Meaning |
 |-|-|-|-|
@@ -88,7 +89,14 @@ It's made of just the gaugings that are used now.
    join.
 3. Each group gives a point: the average `mean-level` and average flow of all its gaugings.
 
-A point and a `mean-level` are rounded to the nearest thousandth, with halves going up.
+At a point's level, `FLOW` gives that point's flow, and rests on it alone. Between neighboring
+points, the flow is on the straight line between them as `RATING` shows them, and rests on both.
+Below the lowest point, above the highest, or with no points, the answer is `ERR unrated`.
+
+A flow's verdict is `good`, or `doubtful doubts=…` in the order `gauging,gap`. `gauging` means that
+a point it rests on holds a doubtful gauging, and `gap` that it rests on two points over 1 m apart.
+
+Mean levels, points and these flows are rounded to the nearest thousandth, with halves going up.
 
 ## Limits
 - `good` says that the order's limits were kept, and not that the flow is right. A share is of the

@@ -265,6 +265,8 @@ test "only finished crossings are numbered and kept, and they're timed by the cl
       + " first-level=5.000 last-level=5.000 rise=0.000 fall=0.000 verdict=good"
     expect total == "OK {fields}"
     expect ask("b", "GAUGINGS\n") == "GAUGING used=yes {fields}\nOK gaugings=1 used=1\n"
+    expect send("b", "FLOW\n") == "OK level=5.000 flow=216.680 verdict=good\n"
+    expect send("b", "FLOW 5.001\n") == "ERR unrated\n"
   })
 }
 
@@ -385,6 +387,7 @@ test "a fresh server has no gaugings" with scenarios {
   with_server(() => {
     expect send("a", "GAUGINGS\n") == "OK gaugings=0 used=0\n"
     expect send("a", "RATING\n") == "OK points=0\n"
+    expect send("a", "FLOW\n") == "ERR unrated\n"
     expect send("a", "ACCEPT 1\n") == "ERR no-gauging\n"
     expect send("a", "REJECT 99999999999999999999\n") == "ERR no-gauging\n"
   })
@@ -397,6 +400,10 @@ test "the book's commands give their usage for a bad argument" with scenarios {
     expect send("a", "ACCEPT all\n") == "ERR bad-argument usage: ACCEPT NUMBER\n"
     for line in ["REJECT 0\n", "REJECT 1.5\n", "REJECT\n"] {
       expect send("a", line) == "ERR bad-argument usage: REJECT NUMBER\n"
+    }
+
+    for line in ["FLOW 3.999\n", "FLOW 10.001\n", "FLOW 5.0001\n", "FLOW 5 6\n"] {
+      expect send("a", line) == "ERR bad-argument usage: FLOW [4..10]\n"
     }
   })
 }
@@ -458,15 +465,26 @@ fn gauge_at(level: Str, soundings: Int = 2) {
   expect ask("a", "CROSS first={soundings} share=100\n").ends_with(" verdict=good\n")
 }
 
-test "the rating's points are in order of level" with scenarios {
+test "the rating is in order of level, and FLOW reads it even while the machine is busy"
+    with scenarios {
   with_server(() => {
     for level in ["8", "5", "6"] { gauge_at(level) }
+    machine = each("idle", "busy")
+    if machine == "busy" { _ = send("a", "CROSS first=500\n") }
+
     expect ask("b", "RATING\n").lines() == [
       "POINT level=5.000 flow=216.680 gaugings=1 doubtful=0",
       "POINT level=6.000 flow=368.432 gaugings=1 doubtful=0",
       "POINT level=8.000 flow=761.105 gaugings=1 doubtful=0",
       "OK points=3",
     ]
+
+    expect send("b", "FLOW\n") == "OK level=6.000 flow=368.432 verdict=good\n"
+    expect send("b", "FLOW 5.5\n") == "OK level=5.500 flow=292.556 verdict=good\n"
+    expect send("b", "FLOW 7\n") == "OK level=7.000 flow=564.769 verdict=doubtful doubts=gap\n"
+    expect send("b", "FLOW 8\n") == "OK level=8.000 flow=761.105 verdict=good\n"
+    expect send("b", "FLOW 4.999\nFLOW 8.001\n") == "ERR unrated\nERR unrated\n"
+    expect send("b", "STATUS\n").contains(" machine={machine} ")
   })
 }
 
@@ -479,6 +497,7 @@ test "gaugings at one level make one point" with scenarios {
       "POINT level=5.000 flow=300.357 gaugings=2 doubtful=0",
       "OK points=2",
     ]
+    expect send("b", "FLOW 4.5\n") == "OK level=4.500 flow=199.813 verdict=good\n"
   })
 }
 
@@ -494,6 +513,7 @@ test "too high a flow joins those above it, but only while it's used" with scena
       "POINT level=6.000 flow=368.432 gaugings=1 doubtful=0",
       "OK points=3",
     ]
+    expect send("b", "FLOW 5.5\n") == "OK level=5.500 flow=327.534 verdict=good\n"
 
     expect send("b", "REJECT 2\n") == "OK\n"
     expect ask("b", "RATING\n").lines() == [
@@ -503,6 +523,7 @@ test "too high a flow joins those above it, but only while it's used" with scena
       "POINT level=6.000 flow=368.432 gaugings=1 doubtful=0",
       "OK points=4",
     ]
+    expect send("b", "FLOW 5.5\n") == "OK level=5.500 flow=288.579 verdict=good\n"
 
     expect send("b", "ACCEPT 2\n") == "OK\n"
     expect ask("b", "RATING\n") == joined
@@ -515,6 +536,51 @@ test "a point's level and flow are rounded with halves going up" with scenarios 
     gauge_at("5.001")
     expect ask("b", "RATING\n").lines()
       == ["POINT level=5.001 flow=300.441 gaugings=2 doubtful=0", "OK points=1"]
+    expect send("b", "FLOW 5\n") == "ERR unrated\n"
+  })
+}
+
+test "a flow that rests on an accepted doubtful gauging is doubtful" with scenarios {
+  with_server(() => {
+    gauge_at("5")
+    flood = cross_through("CROSS first=2 share=100", ["6"])
+    expect whole(flood, "number") == 2 and flood.ends_with(" verdict=doubtful doubts=rise\n")
+    expect send("b", "FLOW 5.3\n") == "ERR unrated\n"
+
+    expect send("b", "ACCEPT 2\nACCEPT 2\n") == "OK\nOK\n"
+    expect send("b", "FLOW 5.3\n")
+      == "OK level=5.300 flow=251.547 verdict=doubtful doubts=gauging\n"
+    expect send("b", "FLOW 5\n") == "OK level=5.000 flow=216.680 verdict=good\n"
+    expect ask("b", "GAUGINGS\n").lines()[1] == listed(flood, used: "yes")
+    expect ask("b", "RATING\n").lines()[1] == "POINT level=5.683 flow=296.060 gaugings=1 doubtful=1"
+
+    gauge_at("4")
+    expect send("b", "REJECT 1\n") == "OK\n"
+    expect send("b", "FLOW 5\n")
+      == "OK level=5.000 flow=216.198 verdict=doubtful doubts=gauging,gap\n"
+  })
+}
+
+test "callers that use the book at once lose no change, and don't disturb a crossing"
+    with scenarios {
+  with_server(() => {
+    for level in ["4", "6", "5"] { gauge_at(level) }
+    alone = ask("a", "CROSS first=8 extra=0\n")
+    start = send("a", "CROSS first=8 extra=0\n")
+    _ = simulate(only: [], () => tasks.map_index(3, i => {
+      caller = "caller-{i}"
+      expect ask(caller, "ACCEPT 4\n") == "OK\n"
+      expect ask(caller, "REJECT {i + 1}\n") == "OK\n"
+      expect ask(caller, "FLOW\n").ends_with(" verdict=doubtful doubts=gauging\n")
+      expect ask(caller, "RATING\n").count("doubtful=1") == 1
+
+      listing = ask(caller, "GAUGINGS\n")
+      expect listing.lines()[i].starts_with("GAUGING used=no ")
+      expect last_line(listing) == "OK gaugings=4 used={listing.count("used=yes")}"
+    }))
+
+    expect without_number_and_times(start + ask("a", "")) == without_number_and_times(alone)
+    expect last_line(ask("a", "GAUGINGS\n")) == "OK gaugings=5 used=1"
   })
 }
 
@@ -640,6 +706,7 @@ table Waiting | line: Str    | reply_start: Str {
   gaugings    | "GAUGINGS"   | "OK gaugings=0"
   accept      | "ACCEPT 1"   | "ERR no-gauging"
   rating      | "RATING"     | "OK points=0"
+  flow        | "FLOW"       | "ERR unrated"
   mistake     | "SOUND"      | "ERR bad-argument"
 }
 

@@ -19,6 +19,7 @@ pub type Command =
   | mark(number: GaugingNumber, is_used: Bool)
   | mark_missing  // with a number that's too large for any gauging to have
   | rating
+  | flow(Level?)
 
 table Verb | usage: Str {
   status   | "STATUS"
@@ -31,6 +32,7 @@ table Verb | usage: Str {
   accept   | "ACCEPT NUMBER"
   reject   | "REJECT NUMBER"
   rating   | "RATING"
+  flow     | "FLOW [4..10]"
 }
 
 pub type ParseError = unknown_command | bad_argument(usage: Text)
@@ -60,6 +62,11 @@ fn parse_arguments(verb: Verb, arguments: [Str]) -> Command? {
     }
     :accept => parse_mark(arguments, is_used: true)
     :reject => parse_mark(arguments, is_used: false)
+    :flow => match arguments {
+      [] => :flow(none)
+      [level] => :flow(try Level.of(try parse_decimal(level)))
+      else => none
+    }
   }
 }
 
@@ -182,4 +189,10 @@ pub fn rating_reply(rating: Rating) -> Text {
   }
 
   reply + "OK points={rating.points.size}\n"
+}
+
+pub fn flow_reply(rating: Rating, level: Level) -> Text {
+  rated = rating.flow_at(level) else return "ERR unrated\n"
+  "OK level={decimal(level)} flow={decimal(rated.flow)}"
+    + " verdict={verdict(rated.doubts.map(doubt => doubt.name))}\n"
 }

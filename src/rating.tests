@@ -10,6 +10,15 @@ fn Book.enter(edit self, total: Total, is_used: Bool) {
   expect @mark(@last_number, is_used)
 }
 
+fn book_of(samples: [Sample]) -> Book {
+  var book = Book()
+  for sample in samples {
+    book.enter(total_at(sample.level, sample.flow, sample.is_doubtful), sample.is_used)
+  }
+
+  book
+}
+
 fn rating_of(totals: [Total]) -> Rating {
   var book = Book()
   for total in totals { book.enter(total, is_used: true) }
@@ -47,12 +56,7 @@ fn slow_points(samples: [Sample]) -> List<Point> {
 }
 
 test "the rating agrees with a slow model" (samples: List<Sample>) {
-  var book = Book()
-  for sample in samples {
-    book.enter(total_at(sample.level, sample.flow, sample.is_doubtful), sample.is_used)
-  }
-
-  expect Rating(book).points == slow_points(samples)
+  expect Rating(book_of(samples)).points == slow_points(samples)
 }
 
 test "equal flows join, and flows that only round to the same don't" {
@@ -70,4 +74,31 @@ test "one low flow at the top can join a whole book into one point" {
   rising = List.filled_by(999, i => total_at(9_000 + i, 199_999_999_000 + i))
   expect rating_of(rising).points.size == 999
   expect rating_of(rising + [total_at(10_000, 0)]).points.map(point => point.gaugings) == [1_000]
+}
+
+test "a higher level never has less flow" (samples: List<Sample>) {
+  rating = Rating(book_of(samples))
+  levels = List.filled_by(10, i => 4_000 + i)
+  expect levels.filter_map(level => rating.flow_at(level)?.flow).is_sorted()
+}
+
+test "the flow at a used doubtful gauging's level is never good" (samples: List<Sample>) {
+  rating = Rating(book_of(samples))
+  for sample in samples.filter(sample => sample.is_used and sample.is_doubtful) {
+    if rating.flow_at(sample.level) is some(rated) { expect rated.doubts == [:gauging] }
+  }
+}
+
+test "a doubtful point casts doubt on both sides, but not on its neighbors themselves" {
+  rating =
+    rating_of([total_at(5_000, 1), total_at(5_500, 2, is_doubtful: true), total_at(6_000, 3)])
+  expect rating.flow_at(each(5_001, 5_500, 5_999))?.doubts == [:gauging]
+  expect rating.flow_at(each(5_000, 6_000))?.doubts == []
+}
+
+test "a gap is doubtful only once it's over 1 m" {
+  rating = rating_of([total_at(5_000, 1_000), total_at(6_000, 2_000), total_at(7_001, 3_001)])
+  expect rating.flow_at(5_999) == RatedFlow { flow: 1_999, doubts: [] }
+  expect rating.flow_at(6_000) == RatedFlow { flow: 2_000, doubts: [] }
+  expect rating.flow_at(6_001) == RatedFlow { flow: 2_001, doubts: [:gap] }
 }

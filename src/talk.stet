@@ -75,6 +75,10 @@ fn run_command(edit connection: listener.Connection, command: Command) {
     }
     :mark_missing => connection.send(protocol.no_gauging_reply)
     :rating => connection.send(protocol.rating_reply(Rating(book_now().value)))
+    :flow(asked) => {
+      (book, now) = shared_state.read(Shared, state => (state.book, state.cableway.river.level))
+      connection.send(protocol.flow_reply(Rating(book.value), asked else now))
+    }
   }
 }
 
