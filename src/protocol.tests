@@ -1,4 +1,5 @@
 import ./gauging { Limits }
+import ./talk
 
 test "numbers are read exactly, up to the ends of their ranges" {
   expect parse("RIVER 4 0") == :river(4_000, 0)
@@ -61,4 +62,25 @@ test "other lines aren't commands" {
 
 test "no line makes the parser panic" (verb: Verb, rest: List<u8>) {
   _ = parse(concat(["{verb.name} ", rest])) catch _ { return }
+}
+
+test "a full book of the longest totals fits in the memory that's set aside for a caller" {
+  var book = Book()
+  for number in 1..=1_000 {
+    book.add(Total {
+      flow: 200_000_000_000,
+      strips: 1_000,
+      number,
+      start: Int.max_value() - 1,
+      end: Int.max_value(),
+      mean_level: 10_000,
+      first_level: 10_000,
+      last_level: 10_000,
+      rise: 6_000,
+      fall: 6_000,
+      doubts: [:rise, :fall, :share],
+    })
+  }
+
+  expect gaugings_reply(book).size < talk.options.memory_per_connection
 }

@@ -15,7 +15,7 @@ const max_line_size = 256
 pub const options: listener.Options = listener.Options {
   shutdown_timeout: 4s,
   files_per_connection: 0,
-  memory_per_connection: 256 << 10,  // for the report of the largest crossing
+  memory_per_connection: 256 << 10,  // for the report of the largest crossing, or a full book
   limits: tasks.Limits { cpu: :per_slice(10s), memory: 4 << 20 },
 }
 

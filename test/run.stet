@@ -1,32 +1,9 @@
 // Tries the built server on real sockets: the largest crossing in the highest flood, with a crowd
 // of other callers, and then more callers than fit. The program's path is in PROGRAM, and a free
 // port in PORT.
-import error
-import exec
 import net
 import settings
-
-type Thousandths = Decimal(3)
-
-// Sends the commands and closes the sending side, as `nc -N` does.
-fn call(port: net.Port, commands: Str) -> net.Conn {
-  socket = net.connect("127.0.0.1", port)
-  socket.add(commands.bytes)
-  _ = Net.shutdown(socket)
-  socket
-}
-
-fn read_lines(socket: net.Conn) -> List<Text> {
-  var received = List<u8>()
-  while socket.next() is some(bytes) { received.extend(bytes) }
-  received.utf8_lossy().lines().map(line => "{line}")
-}
-
-fn number(line: Str, name: Str) -> Int {
-  value = line.words().filter_map(word => word.strip_prefix("{name}=")).first()
-    else panic("no {name} in {line}")
-  (Thousandths.read(value) else panic("{name} isn't a number in {line}")).units
-}
+import ./harness { call, number, read_lines, with_server }
 
 fn cross_in_a_crowd(port: net.Port) {
   true_flow = number(read_lines(call(port, "RIVER 10 0\nTRUTH\n"))[1], "flow")
@@ -71,20 +48,6 @@ fn fill_up(port: net.Port, max_files: Int) {
   if not read_lines(seated[0])[0].starts_with("OK position=1.000 ") {
     panic("a full server didn't serve a caller that it had")
   }
-}
-
-fn with_server(port: net.Port, max_files: Int, trial: fn() fails error.Error) {
-  program = Env.get("PROGRAM") else panic("PROGRAM isn't set")
-  flags = "--listen 127.0.0.1:{port} --width 1000 --pace 3600"
-  arguments: List<Text> = ["-c", "ulimit -n {max_files} && exec \"$0\" {flags}", "{program}"]
-  :started(server) = exec.start(exec.any_program("sh", arguments), exec.Start {
-    output: :pipe,
-    error: :inherit,
-  }) else panic("the server didn't start")
-
-  if Exec.stream(server, :output)?.next() is none { panic("the server didn't start") }
-  trial()
-  if exec.stop(server, :term, 10s) is not :exited(0) { panic("the server didn't stop cleanly") }
 }
 
 fn main() {
