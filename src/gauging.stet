@@ -66,7 +66,15 @@ pub fn Gauging.mean_level(self) -> Level {
   }
 
   if @flow == 0 { return @watch.first }
+
+  proof weighted_levels_are_in_range(@strips)
   rounded(@strips.sum(strip => strip.flow * strip.sounding.bottom.level), @flow)
+}
+
+proof fn weighted_levels_are_in_range(strips: [Strip]) {
+  spec flow = strips.sum(strip => strip.flow)
+  spec weighted = strips.sum(strip => strip.flow * strip.sounding.bottom.level)
+  claim 4_000 * flow <= weighted <= 10_000 * flow
 }
 
 // The gauging is doubtful unless this is empty.

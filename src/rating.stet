@@ -1,13 +1,14 @@
 // The rating: the river's flow at each level, going by the gaugings that are used.
 import ./book { Book }
 import ./total { Total }
-import ./units { Level, TotalFlow, rounded }
+import ./units { Level, TotalFlow, is_rounded, rounded }
 
 // A flow is doubtful if it's read between points that are further apart than this.
 const widest_gap = 1_000
 
 // The used gaugings in `from..to`, once they're in order of level, and the sum of their flows.
 data Group { from: Int, to: Int, flow: Int }
+  where 0 <= from < to <= 1_000 and 0 <= flow <= (to - from) * 200_000_000_000
 
 pub data Point { level: Level, flow: TotalFlow, gaugings: Int, doubtful: Int }
 
@@ -16,21 +17,138 @@ pub type Doubt = gauging | gap
 // It's doubtful unless `doubts` is empty.
 pub data RatedFlow { flow: TotalFlow, doubts: List<Doubt> }
 
-pub type Rating { pub readonly points: List<Point> }
+pub type Rating {
+  pub readonly points: List<Point>,
+  totals: ProofOnly<List<Total>>,  // the used gaugings, in order of level
+  groups: ProofOnly<List<Group>>,  // one for each point
+}
+  claim is_by_level(@totals) and are_gathered(@groups, @totals, @totals.size)
+  claim @points.size == @groups.size
+  claim every i, group in @groups { is_average(@points[i], @totals[group.from..group.to]) }
+
+  // Each point is higher than those before it, and has no less flow.
+  claim ascend(@points)
+
+spec fn is_by_level(totals: [Total]) -> Bool {
+  every j in 0..totals.size {
+    every i in 0..j { totals[i].mean_level <= totals[j].mean_level }
+  }
+}
+
+spec fn ascend(points: [Point]) -> Bool {
+  every j in 0..points.size {
+    every i in 0..j {
+      points[i].level < points[j].level and points[i].flow <= points[j].flow
+    }
+  }
+}
+
+// Each gauging before `end` is in just one group, and each group's average flow is more than that
+// of the one below.
+spec fn are_gathered(groups: [Group], totals: [Total], end: Int) -> Bool {
+  (if groups.is_empty() {
+    end == 0
+  } else {
+    groups[0].from == 0 and groups[groups.size - 1].to == end
+  })
+    and every group in groups { is_group(group, totals) }
+    and every i in 1..groups.size { is_just_above(groups[i], groups[i - 1]) }
+}
+
+spec fn is_just_above(upper: Group, lower: Group) -> Bool {
+  upper.from == lower.to
+    and upper.flow * (lower.to - lower.from) > lower.flow * (upper.to - upper.from)
+}
+
+// It has some gaugings and the sum of their flows, and leaves out none at its highest level.
+spec fn is_group(group: Group, totals: [Total]) -> Bool {
+  0 <= group.from < group.to <= totals.size
+    and group.flow == totals[group.from..group.to].sum(total => total.flow)
+    and (group.to == totals.size or totals[group.to - 1].mean_level < totals[group.to].mean_level)
+}
+
+spec fn is_average(point: Point, totals: [Total]) -> Bool {
+  is_rounded(point.level, totals.sum(total => total.mean_level), totals.size)
+    and is_rounded(point.flow, totals.sum(total => total.flow), totals.size)
+    and point.gaugings == totals.size
+    and point.doubtful == totals.count(total => not total.doubts.is_empty())
+}
 
 pub fn Rating.new(book: Book) -> Rating {
+  // It rests on all the used gaugings, and no others.
+  claim is_permutation(
+    result.totals,
+    book.entries.filter(entry => entry.is_used).map(entry => entry.total),
+  )
+
   var totals = book.used()
   totals.sort_by(total => total.mean_level)
-  Rating { points: gather(totals).map(group => average(totals[group.from..group.to])) }
+  groups = gather(totals)
+  points = groups.map(group => average(totals[group.from..group.to]))
+
+  prove every i in 1..points.size {
+    points[i - 1].level < points[i].level and points[i - 1].flow <= points[i].flow
+  } by {
+    neighbors_ascend(totals, groups[i - 1], groups[i], points[i - 1], points[i])
+  }
+
+  proof all_ascend(points)
+  Rating { points, totals: proof_only(totals), groups: proof_only(groups) }
+}
+
+proof fn all_ascend(points: [Point]) {
+  require every i in 1..points.size {
+    points[i - 1].level < points[i].level and points[i - 1].flow <= points[i].flow
+  }
+
+  claim ascend(points)
+}
+
+// Rounding can't put two points out of order.
+proof fn neighbors_ascend(totals: [Total], lower: Group, upper: Group, below: Point, above: Point) {
+  require is_by_level(totals), is_just_above(upper, lower)
+  require is_group(lower, totals) and is_average(below, totals[lower.from..lower.to])
+  require is_group(upper, totals) and is_average(above, totals[upper.from..upper.to])
+  claim below.level < above.level and below.flow <= above.flow
+
+  top = totals[lower.to - 1].mean_level
+  sum_bounds(totals[lower.from..lower.to], total => total.mean_level, 4_000, top)
+  sum_bounds(totals[upper.from..upper.to], total => total.mean_level, top + 1, 10_000)
+  prove below.level <= top
+  prove top < above.level
+  rounding_keeps_order(
+    below.flow,
+    lower.flow,
+    lower.to - lower.from,
+    above.flow,
+    upper.flow,
+    upper.to - upper.from,
+  )
+}
+
+proof fn rounding_keeps_order(p: Int, a: Int, m: Int, q: Int, b: Int, n: Int) {
+  require m > 0, n > 0, is_rounded(p, a, m), is_rounded(q, b, n), a * n <= b * m
+  claim p <= q
+  prove (2 * p - 1) * m * n <= 2 * a * n
+  prove 2 * b * m < (2 * q + 1) * m * n
 }
 
 // Makes a group of each level's gaugings, and joins any that carries no more than the one below.
 fn gather(totals: [Total]) -> List<Group> {
+  proved require totals.size <= 1_000 and is_by_level(totals)
+  claim are_gathered(result, totals, totals.size)
+
   var groups = List<Group>(), from = 0
   while from < totals.size {
+    invariant 0 <= from <= totals.size and are_gathered(groups, totals, from)
+
     to = totals.partition_point(total => total.mean_level <= totals[from].mean_level)
+    prove from < to
     var group = Group { from, to, flow: totals[from..to].sum(total => total.flow) }
     while groups.last() is some(below) and not group.carries_more_than(below) {
+      invariant group.to == to and is_group(group, totals)
+      invariant are_gathered(groups, totals, group.from)
+
       group = Group { from: below.from, to, flow: below.flow + group.flow }
       _ = groups.pop()
     }
@@ -48,6 +166,11 @@ fn Group.carries_more_than(self, other: Group) -> Bool {
 }
 
 fn average(totals: [Total]) -> Point {
+  require 0 < totals.size <= 1_000
+  claim is_average(result, totals)
+
+  proof sum_bounds(totals, total => total.mean_level, 4_000, 10_000)
+  proof sum_bounds(totals, total => total.flow, 0, 200_000_000_000)
   Point {
     level: rounded(totals.sum(total => total.mean_level), totals.size),
     flow: rounded(totals.sum(total => total.flow), totals.size),
@@ -69,6 +192,8 @@ pub fn Rating.flow_at(self, level: Level) -> RatedFlow? {
 }
 
 fn interpolate(below: Point, above: Point, level: Level) -> TotalFlow {
+  require below.level <= level <= above.level and below.flow <= above.flow
+
   if level == below.level { return below.flow }
   below.flow + rounded((above.flow - below.flow) * (level - below.level), above.level - below.level)
 }
