@@ -181,6 +181,23 @@ fn average(totals: [Total]) -> Point {
 
 // Returns none for a level that the points don't reach.
 pub fn Rating.flow_at(self, level: Level) -> RatedFlow? {
+  claim (result is none)
+    == (@points.all(point => level < point.level) or @points.all(point => point.level < level))
+
+  claim every point in @points {
+    if point.level == level {
+      result is some(rated) and rated.flow == point.flow and rests_on(rated, point, point)
+    }
+  }
+
+  claim every i in 1..@points.size {
+    if @points[i - 1].level < level < @points[i].level {
+      result is some(rated)
+        and is_on_line(rated.flow, level, @points[i - 1], @points[i])
+        and rests_on(rated, @points[i - 1], @points[i])
+    }
+  }
+
   // At a point's own level, these are both that point.
   below = try @points.last_where(point => point.level <= level)
   above = try @points.first_where(point => point.level >= level)
@@ -191,9 +208,28 @@ pub fn Rating.flow_at(self, level: Level) -> RatedFlow? {
   RatedFlow { flow: interpolate(below, above, level), doubts }
 }
 
+spec fn rests_on(rated: RatedFlow, below: Point, above: Point) -> Bool {
+  rated.doubts.has(:gauging) == (below.doubtful > 0 or above.doubtful > 0)
+    and rated.doubts.has(:gap) == (above.level - below.level > 1_000)
+}
+
+spec fn is_on_line(flow: Int, level: Int, below: Point, above: Point) -> Bool {
+  weighted = below.flow * (above.level - level) + above.flow * (level - below.level)
+  is_rounded(flow, weighted, above.level - below.level)
+}
+
 fn interpolate(below: Point, above: Point, level: Level) -> TotalFlow {
   require below.level <= level <= above.level and below.flow <= above.flow
+  claim below.flow <= result <= above.flow
+  claim if below.level < above.level { is_on_line(result, level, below, above) }
 
   if level == below.level { return below.flow }
   below.flow + rounded((above.flow - below.flow) * (level - below.level), above.level - below.level)
+}
+
+pub proof fn never_gives_less_flow_higher_up(rating: Rating, low: Level, high: Level) {
+  require low <= high
+  claim if rating.flow_at(low) is some(less) and rating.flow_at(high) is some(more) {
+    less.flow <= more.flow
+  }
 }
