@@ -23,6 +23,7 @@ pub type Rating {
   groups: ProofOnly<List<Group>>,  // one for each point
 }
   claim is_by_level(@totals) and are_gathered(@groups, @totals, @totals.size)
+  claim every group in @groups { cannot_split(group, @totals) }
   claim @points.size == @groups.size
   claim every i, group in @groups { is_average(@points[i], @totals[group.from..group.to]) }
 
@@ -65,6 +66,17 @@ spec fn is_group(group: Group, totals: [Total]) -> Bool {
   0 <= group.from < group.to <= totals.size
     and group.flow == totals[group.from..group.to].sum(total => total.flow)
     and (group.to == totals.size or totals[group.to - 1].mean_level < totals[group.to].mean_level)
+}
+
+// Its levels had to join: wherever it's cut between two of them, the lower part's average flow is
+// no less than the whole's.
+spec fn cannot_split(group: Group, totals: [Total]) -> Bool {
+  group.to <= totals.size and every cut in group.from + 1..group.to {
+    if totals[cut - 1].mean_level < totals[cut].mean_level {
+      totals[group.from..cut].sum(total => total.flow) * (group.to - group.from)
+        >= group.flow * (cut - group.from)
+    }
+  }
 }
 
 spec fn is_average(point: Point, totals: [Total]) -> Bool {
@@ -137,10 +149,12 @@ proof fn rounding_keeps_order(p: Int, a: Int, m: Int, q: Int, b: Int, n: Int) {
 fn gather(totals: [Total]) -> List<Group> {
   proved require totals.size <= 1_000 and is_by_level(totals)
   claim are_gathered(result, totals, totals.size)
+  claim result.all(each => cannot_split(each, totals))
 
   var groups = List<Group>(), from = 0
   while from < totals.size {
     invariant 0 <= from <= totals.size and are_gathered(groups, totals, from)
+    invariant groups.all(each => cannot_split(each, totals))
 
     to = totals.partition_point(total => total.mean_level <= totals[from].mean_level)
     prove from < to
@@ -148,8 +162,11 @@ fn gather(totals: [Total]) -> List<Group> {
     while groups.last() is some(below) and not group.carries_more_than(below) {
       invariant group.to == to and is_group(group, totals)
       invariant are_gathered(groups, totals, group.from)
+      invariant groups.all(each => cannot_split(each, totals)) and cannot_split(group, totals)
 
-      group = Group { from: below.from, to, flow: below.flow + group.flow }
+      joined = Group { from: below.from, to, flow: below.flow + group.flow }
+      proof join_cannot_split(totals, below, group, joined)
+      group = joined
       _ = groups.pop()
     }
 
@@ -158,6 +175,35 @@ fn gather(totals: [Total]) -> List<Group> {
   }
 
   groups
+}
+
+proof fn join_cannot_split(totals: [Total], lower: Group, upper: Group, joined: Group) {
+  require is_group(lower, totals), cannot_split(lower, totals), cannot_split(upper, totals)
+  require upper.from == lower.to, not is_just_above(upper, lower)
+  require joined.from == lower.from, joined.to == upper.to, joined.flow == lower.flow + upper.flow
+  claim cannot_split(joined, totals)
+
+  (lower_size, upper_size) = (lower.to - lower.from, upper.to - upper.from)
+  size = joined.to - joined.from
+  prove every cut in joined.from + 1..joined.to {
+    if totals[cut - 1].mean_level < totals[cut].mean_level {
+      totals[joined.from..cut].sum(total => total.flow) * size >= joined.flow * (cut - joined.from)
+    }
+  } by {
+    part = totals[joined.from..cut].sum(total => total.flow)
+    if cut <= lower.to {
+      averages_chain(joined.flow, size, lower.flow, lower_size, part, cut - joined.from)
+    } else {
+      prove part == lower.flow + totals[upper.from..cut].sum(total => total.flow)
+      averages_chain(joined.flow - part, joined.to - cut, upper.flow, upper_size, joined.flow, size)
+    }
+  }
+}
+
+// If a/l <= b/m and b/m <= c/n, then a/l <= c/n.
+proof fn averages_chain(a: Int, l: Int, b: Int, m: Int, c: Int, n: Int) {
+  require l > 0, m > 0, n > 0, a * m <= b * l, b * n <= c * m
+  claim a * n <= c * l
 }
 
 // Compares their average flows, unrounded.
