@@ -138,11 +138,11 @@ proof fn neighbors_ascend(totals: [Total], lower: Group, upper: Group, below: Po
   )
 }
 
+// If a/m <= b/n, and they round to p and q, then p <= q.
 proof fn rounding_keeps_order(p: Int, a: Int, m: Int, q: Int, b: Int, n: Int) {
   require m > 0, n > 0, is_rounded(p, a, m), is_rounded(q, b, n), a * n <= b * m
   claim p <= q
   prove (2 * p - 1) * m * n <= 2 * a * n
-  prove 2 * b * m < (2 * q + 1) * m * n
 }
 
 // Makes a group of each level's gaugings, and joins any that carries no more than the one below.
@@ -192,8 +192,10 @@ proof fn join_cannot_split(totals: [Total], lower: Group, upper: Group, joined: 
   } by {
     part = totals[joined.from..cut].sum(total => total.flow)
     if cut <= lower.to {
+      // What's below the cut averages no less than `lower`, which is no less than the whole.
       averages_chain(joined.flow, size, lower.flow, lower_size, part, cut - joined.from)
     } else {
+      // What's above the cut averages no more than `upper`, which is no more than the whole.
       prove part == lower.flow + totals[upper.from..cut].sum(total => total.flow)
       averages_chain(joined.flow - part, joined.to - cut, upper.flow, upper_size, joined.flow, size)
     }
@@ -215,8 +217,6 @@ fn average(totals: [Total]) -> Point {
   require 0 < totals.size <= 1_000
   claim is_average(result, totals)
 
-  proof sum_bounds(totals, total => total.mean_level, 4_000, 10_000)
-  proof sum_bounds(totals, total => total.flow, 0, 200_000_000_000)
   Point {
     level: rounded(totals.sum(total => total.mean_level), totals.size),
     flow: rounded(totals.sum(total => total.flow), totals.size),
