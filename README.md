@@ -3,7 +3,8 @@
 A TCP server that plays the trolley, winch and current meter of a cableway above a made-up river,
 so that field software can be tested in a flood. Callers order one sounding or a full crossing. The
 machine corrects for the current dragging its line, adds soundings where one strip carries too much
-of the water, and returns the total flow, strip by strip.
+of the water, and returns the total flow, strip by strip. It keeps those gaugings in a book, and
+rates the river from them, so that a caller can tell its flow from its level alone.
 
 ## Running it
 
@@ -20,14 +21,14 @@ Then, in bash:
     echo 'SOUND 27.5' >&3; head -n 1 <&3
     echo 'CROSS first=2 share=100' >&3; head -n 5 <&3
 
-prints, over a few seconds:
+prints, over a few seconds, and with its own `start` and `end`:
 
     OK position=27.500 depth=2.901 speed=1.436 level=5.000 line=9.904 angle=1.600
     SOUNDING position=15.000 depth=2.442 speed=1.280 level=5.000 line=9.443 angle=1.071
     SOUNDING position=45.000 depth=2.873 speed=1.426 level=5.000 line=9.876 angle=1.564
     STRIP from=0.000 to=30.000 position=15.000 depth=2.442 speed=1.280 flow=93.773 share=43.278
     STRIP from=30.000 to=60.000 position=45.000 depth=2.873 speed=1.426 flow=122.907 share=56.723
-    OK flow=216.680 strips=2 number=1 start=138 end=412 mean-level=5.000 first-level=5.000 last-level=5.000 rise=0.000 fall=0.000 verdict=good
+    OK flow=216.680 strips=2 number=1 start=193 end=425 mean-level=5.000 first-level=5.000 last-level=5.000 rise=0.000 fall=0.000 verdict=good
 
 ## The protocol
 A command is one line, and its reply ends with a line that starts with `OK` or `ERR`. Units are m,
@@ -105,6 +106,8 @@ Mean levels, points and these flows are rounded to the nearest thousandth, with 
 - A single sounding has no verdict. Its `depth` and `level` are from when the weight touched the
   bed, and its `speed` is from afterward, even if the river has moved in between.
 - The banks are upright and the bed never dries, so the river has the same width at every level.
+- A rated flow's verdict doesn't say how well its gaugings agree. One that's good but far out is
+  averaged with its neighbors until it's rejected.
 - Closing the sending side cancels nothing. A `STOP` ends whichever order is under way when its turn
   comes, even if its sender has left. So send `STOP` on a connection that has no order waiting.
 
@@ -121,6 +124,26 @@ Of the gauging that a crossing hands over:
   has used them all, or an overloaded strip is under 3 mm wide.
 - The first soundings are one in each of `first` equal parts of the river. Each later one is in, or
   on the edge of, a strip that was over the caller's limit at the time.
+
+Of the total and the book:
+- The total has that gauging's flow, levels and doubts, the next number, and the times at which its
+  crossing was ordered and finished. Its `mean-level` is the weighted average described above.
+- The book gains just the total that's queued for the caller, in the same second, and it's used just
+  if it's good. No number is given twice.
+- A gauging leaves only when a book of 1,000 gains another, and it's the one that the rule names.
+- The only other change is an `ACCEPT` or a `REJECT`, which sets whether that one gauging is used.
+  It changes no total or verdict, and nothing of the machine, the river or an order.
+
+Of the rating that's made from a book:
+- Each used gauging is in just one point, and no other gauging is in any. A point has the rounded
+  averages of its gaugings, and counts them and the doubtful ones.
+- The groups are in order of level, and gaugings at one level are never parted. Each group's average
+  flow is more than the last one's, and none could be cut between two levels so that the upper part
+  averaged more than the lower.
+- Every level from the lowest point to the highest has a flow, and no other level does. That flow is
+  the point's, or is on the line between its two points. It has the doubt `gauging` exactly when one
+  of them holds a doubtful gauging, and `gap` exactly when they're over 1 m apart.
+- A higher level never has less flow.
 
 Of each sounding:
 - Its depth is the drag correction of one reading, which was taken with the weight on the bed. That
@@ -166,5 +189,6 @@ connection.
 **Only tested:** the accuracy (the depth as above, and in a steady river, speed within 1% and the
 usual crossing within 3% of the true flow on the beds of seeds 1 to 20, though a few others are just
 outside that), where in a strip a sounding is added, that orders finish, reading commands, that a
-`STOP` or a `RIVER` is carried out, wording replies and sending each one, the clock's pace, noticing
-hang-ups, turning callers away when full, and that a shutdown is prompt.
+`STOP`, `RIVER`, `ACCEPT` or `REJECT` is carried out, that `GAUGINGS`, `RATING` and `FLOW` go by the
+book and the level of that moment, wording replies and sending each one, the order of doubts, the
+clock's pace, noticing hang-ups, turning callers away when full, and that a shutdown is prompt.
