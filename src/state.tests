@@ -22,7 +22,7 @@ test "a withdrawn order leaves nothing behind, and the meter comes out of the wa
   expect state.cableway.readings().speed is none
 }
 
-test "a finished crossing is in the book though its total is never read, and a withdrawn one isn't" {
+test "a finished crossing is kept though its total is never read, and a withdrawn one isn't" {
   var state = idle(), tx = Tx.for_test()
   plan = Plan { first: 2, extra: 0 }
   unfinished = state.place(:cross(plan))
