@@ -22,12 +22,16 @@ None.
     else does.
 12. `GAUGINGS`, `ACCEPT`, `REJECT`, `RATING` and `FLOW` never disturb the machine or the river, and
     each reply shows the book at one moment.
+13. A crossing never loses or repeats a finished sounding, however often it's stopped, and takes no
+    more in all than its `CROSS` allowed.
+14. A resumed crossing enters the book just once, and only when it finishes.
 
 ## Other rules
 - Reaching a limit exactly isn't doubtful. Shares are shown rounded up, so they may add up to a
   little over 100.
-- A crossing's rise and fall are watched from when it's ordered, however brief they are. A surge
-  that passes is both a rise and a fall, and so is a dip that recovers.
+- A crossing's rise and fall are watched from its `CROSS` until it finishes, even while it's
+  stopped, and however brief they are. A surge that passes is both a rise and a fall, and so is a
+  dip that recovers.
 - A fall over the limit only adds a doubt. No sounding, strip or flow is changed for it.
 - Strips meet halfway between soundings, and the outer two reach the banks.
 - Each extra sounding goes beside the strip with the most flow, halfway to the next sounding or the
@@ -43,8 +47,11 @@ None.
   `STATUS` shows the crossing as under way.
 - A gauging that's pushed out of a full book leaves the rating too, even if the one that takes its
   place is unused.
-- A stopped crossing gives no total. The soundings that were already sent stand.
+- A sounding is finished once it has a `SOUNDING` line, which goes to whoever had the crossing then.
+  It isn't sent again, even if that caller never read it.
+- A stopped crossing is kept with no time limit, but not through a restart.
 - A caller that only closes its sending side still gets its replies. One that hangs up loses its
-  order, but that may not be noticed until a sounding or two later.
+  order, and if that's a `RESUME`, the whole crossing. A hang-up may not be noticed until a sounding
+  or two later, and a `STOP` that comes before then still keeps the crossing.
 - A `RIVER` command replaces any change of level that's under way.
 - A command's name may be in either case. Options are in lower case, and each may be given once.
