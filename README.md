@@ -40,7 +40,8 @@ Positions are from the left bank. Levels are from the lowest point of the bed: t
 |-|-|
 | `SOUND position` | Measures one place. `depth` is corrected for drag, `line` and `angle` are the raw readings at the bed, and `speed` is the average from surface to bed. |
 | `CROSS [option=value …]` | Sends a `SOUNDING` line as each is taken, then the `STRIP` lines from left to right, then the total. |
-| `STOP` | Ends the order that's under way, if any. Its caller gets `ERR stopped`. |
+| `STOP` | Ends the order that's under way, if any. Its caller gets `ERR stopped`. A crossing is kept, to be resumed. |
+| `RESUME` | Carries on with the crossing that's kept, or answers `ERR nothing-stopped`. Sends a `SOUNDING` line for each one taken from then on, then the `STRIP` lines and the total of the whole crossing. |
 | `STATUS` | Gives `time`, `machine` (`idle` or `busy`), `width`, `level`, `position`, `line`, `angle` and `meter` (`dry` or `wet`). |
 | `RIVER level seconds` | Moves the water steadily to a level from 4 to 10 m, over 0 to 604800 seconds. `RIVER 9 3600` is a flood. |
 | `TRUTH` | Gives the `level` and the real `flow` right now, to check a gauging against. |
@@ -58,12 +59,12 @@ Positions are from the left bank. Levels are from the lowest point of the bed: t
 | `rise` | 0 to 6 | 0.15 | The most that the river may rise during the crossing |
 | `fall` | 0 to 6 | 0.15 | The most that the river may fall during the crossing |
 
-The total's `number` counts finished crossings from 1. Its `start` and `end` are when the crossing
-was ordered and finished, by the clock of `STATUS`. Its `mean-level` is the level that its flow
+The total's `number` counts finished crossings from 1. Its `start` and `end` are when its `CROSS` was
+ordered and when it finished, by the clock of `STATUS`. Its `mean-level` is the level that its flow
 belongs to: the average of its soundings' levels, each weighted by its strip's flow, or
 `first-level` if there's no flow.
 
-The total gives the river's greatest `rise` and `fall`, each from any level since the order to any
+The total gives the river's greatest `rise` and `fall`, each from any level since the `CROSS` to any
 later one. It ends with `verdict=good`, or with `verdict=doubtful doubts=…`, which names each limit
 that was passed, in the order `rise,fall,share`.
 
@@ -73,6 +74,18 @@ order. `ERR bad-argument` comes with the command's usage. When the server stops,
 under way and any that are waiting behind it get `ERR shutdown`. The connection is closed after
 `ERR unknown-command`, `ERR too-long` (over 256 bytes) and `ERR full` (too many callers), and after
 a minute's silence between commands.
+
+## Resuming a crossing
+A crossing that `STOP` ends is kept until it's resumed, or the machine takes a new `CROSS`. Single
+soundings may be taken or stopped meanwhile, and are no part of it. A crossing that ends because its
+caller hung up isn't kept, even if it had been resumed.
+
+`RESUME` is an order like the others. Any caller may send it, and gets the reply. The crossing goes
+on with the options of its `CROSS`. Its finished soundings stand, and one that was cut short is
+taken afresh. It may be stopped and resumed any number of times.
+
+The river is still watched while a crossing is stopped. So a rise or a fall in that time counts
+toward its verdict, even if it has passed by the `RESUME`.
 
 ## The book
 A crossing enters the book as it finishes, whether or not its caller reads the total. Single

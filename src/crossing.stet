@@ -56,6 +56,9 @@ pub fn Crossing.note_level(edit self, level: Level) {
   @watch.note(level)
 }
 
+// Gives up the sounding that's under way, if any, so that it's taken afresh.
+pub fn Crossing.interrupt(edit self) { @sounder = none }
+
 // The gauging goes by the whole river, the caller's limits, every level that was noted, and just
 // the soundings that were taken. Those include all the first ones, and leave too large a share only
 // if no more may be added, or a strip has no room for one.

@@ -28,6 +28,7 @@ table Verb | usage: Str {
   sound    | "SOUND 0..WIDTH"
   cross    | "CROSS [first=1..500] [extra=0..500] [share=1..100] [rise=0..6] [fall=0..6]"
   stop     | "STOP"
+  resume   | "RESUME"
   gaugings | "GAUGINGS"
   accept   | "ACCEPT NUMBER"
   reject   | "REJECT NUMBER"
@@ -49,6 +50,7 @@ fn parse_arguments(verb: Verb, arguments: [Str]) -> Command? {
     :status => if arguments.is_empty() { :status } else { none }
     :truth => if arguments.is_empty() { :truth } else { none }
     :stop => if arguments.is_empty() { :stop } else { none }
+    :resume => if arguments.is_empty() { :order(:resume) } else { none }
     :gaugings => if arguments.is_empty() { :gaugings } else { none }
     :rating => if arguments.is_empty() { :rating } else { none }
     :sound => {
@@ -111,6 +113,7 @@ pub const no_gauging_reply = "ERR no-gauging\n"
 pub fn refusal_reply(refusal: Refusal) -> Text {
   match refusal {
     :busy => "ERR busy\n"
+    :nothing_stopped => "ERR nothing-stopped\n"
     :beyond_far_bank => parse_error_reply(:bad_argument(Verb.sound.usage))
   }
 }

@@ -1,5 +1,5 @@
-// The state that all connections share: one cableway, the order that it's working on, the news that
-// each caller has yet to be sent, and the book of gaugings.
+// The state that all connections share: one cableway, the order that it's working on, a crossing
+// that was stopped, the news that each caller has yet to be sent, and the book of gaugings.
 import shared_state { SharedState, Table, Tx, Visitor }
 import tasks
 import ./book { Book }
@@ -16,8 +16,8 @@ const news_added = tasks.Notify.new()
 pub shared port Shared = SharedState<State>
 
 pub type OrderId = Int
-pub type Order = sound(Position) | cross(Plan)
-pub type Refusal = busy | beyond_far_bank
+pub type Order = sound(Position) | cross(Plan) | resume
+pub type Refusal = busy | beyond_far_bank | nothing_stopped
 
 // Each order ends with one piece of news, and only `progress` comes before that.
 pub type News = progress(Sounding) | sounded(Sounding) | gauged(Gauging, Total) | stopped
@@ -25,10 +25,14 @@ pub type News = progress(Sounding) | sounded(Sounding) | gauged(Gauging, Total) 
 type Work = sounding(Sounder) | crossing(Crossing)
 type Job { order: OrderId, start: Int, work: Work }
 
+// A stopped crossing belongs to no order, so it outlasts its caller and anyone may resume it.
+type Kept { start: Int, crossing: Crossing }
+
 pub type State {
   pub readonly cableway: Cableway,
   pub readonly time: Int = 0,  // simulated seconds since the server started
   job: Job? = none,
+  kept: Kept? = none,
   last_order: OrderId = 0,
 
   // News outlives its job, so a caller that reads slowly doesn't hold up the machine.
@@ -135,6 +139,7 @@ spec fn starts(work: Work, order: Order, level: Level) -> Bool {
       and crossing.plan == plan
       and crossing.watch.levels == [level]
       and crossing.soundings.is_empty()
+    :resume => work is :crossing(_)
   }
 }
 
@@ -175,11 +180,13 @@ pub fn State.change_river(edit self, level: Level, duration: Seconds) {
   claim if duration > 0 { @cableway.river.level == old @cableway.river.level }
 
   @cableway.change_river(level, duration)
-  note_level(edit @job, @cableway.river.level)
+  note_level(edit @job, edit @kept, @cableway.river.level)
 }
 
-fn note_level(edit job: Job?, level: Level) {
+// A crossing lasts from its CROSS to its total, so it watches the river even while it's stopped.
+fn note_level(edit job: Job?, edit kept: Kept?, level: Level) {
   if edit job is some(Job { work: :crossing(crossing), .. }) { crossing.note_level(level) }
+  if edit kept is some(Kept { crossing, .. }) { crossing.note_level(level) }
 }
 
 // Starts work on an order. The caller has to `withdraw` it in the end, however it went.
@@ -204,15 +211,23 @@ pub fn State.place(edit self, order: Order) -> OrderId fails Refusal {
       and starts(job.work, order, @cableway.river.level)
   }
 
-  work: Work = match order {
-    :sound(position) if position > @cableway.river.width => fail Refusal.beyond_far_bank
-    :sound(position) => :sounding(Sounder(position))
-    :cross(plan) => :crossing(Crossing(@cableway.river.width, @cableway.river.level, plan))
+  if order is :sound(position) and position > @cableway.river.width { fail Refusal.beyond_far_bank }
+  if @is_busy() { fail Refusal.busy }
+
+  (start, work) = match order {
+    :sound(position) => (@time, Work.sounding(Sounder(position)))
+    :cross(plan) => {
+      @kept = none
+      (@time, Work.crossing(Crossing(@cableway.river.width, @cableway.river.level, plan)))
+    }
+    :resume => {
+      kept = @kept.take() else fail Refusal.nothing_stopped
+      (kept.start, Work.crossing(kept.crossing))
+    }
   }
 
-  if @is_busy() { fail Refusal.busy }
   @last_order += 1
-  @job = Job { order: @last_order, start: @time, work }
+  @job = Job { order: @last_order, start, work }
   @news.put(@last_order, [])
   @last_order
 }
@@ -230,10 +245,15 @@ pub fn State.withdraw(edit self, order: OrderId) {
   @news.remove(order)
 }
 
-// Ends the order that's under way, if there is one.
+// Ends the order that's under way, if there is one. A crossing is kept, to be resumed.
 pub fn State.stop(edit self, edit tx: Tx) {
   claim @job is none
   claim if old @job is some(job) { @unread(job.order).last() is some(:stopped) }
+
+  if edit @job is some(Job { start, work: :crossing(crossing), .. }) {
+    crossing.interrupt()
+    @kept = Kept { start, crossing }
+  }
 
   @finish(edit tx, :stopped)
 }
@@ -283,7 +303,7 @@ pub fn State.tick(edit self, edit tx: Tx) {
 
   motion = @advance_job(edit tx) else :lift
   @cableway.tick(motion)
-  note_level(edit @job, @cableway.river.level)
+  note_level(edit @job, edit @kept, @cableway.river.level)
   @time = @time.checked_add(1) else out_of_seconds()
 }
 
