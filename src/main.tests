@@ -802,6 +802,28 @@ test "a sounding that was cut short keeps none of its readings" with scenarios {
   })
 }
 
+test "a crossing that's stopped after its last sounding has only its report left" with scenarios {
+  scenarios.run(main, settings: ["--listen", "127.0.0.1:8090", "--pace", "1"], () => {
+    soundings = stop_after("CROSS first=1 share=100", 1)
+    expect ask("b", "GAUGINGS\n") == "OK gaugings=0 used=0\n"
+
+    report = ask("b", "RESUME\n")
+    expect report.starts_with("STRIP ")
+    expect_consistent_report(soundings + report, Limits { share: 100_000 })
+  })
+}
+
+test "of callers that resume at once, one gets the rest of the crossing and the others hear busy"
+    with scenarios {
+  with_server(() => {
+    start = stop_after("CROSS first=3 share=100", 1)
+    replies = simulate(only: [], () => tasks.map_index(3, i => ask("caller-{i}", "RESUME\n")))
+    [rest] = replies.filter(reply => reply != "ERR busy\n") else panic("just one should resume")
+    expect_consistent_report(start + rest, Limits { share: 100_000 })
+    expect ask("a", "GAUGINGS\n").lines() == [listed(rest, used: "yes"), "OK gaugings=1 used=1"]
+  })
+}
+
 test "only the latest stopped crossing is kept" with scenarios {
   with_server(() => {
     _ = stop_after("CROSS first=4 share=100", 1)

@@ -38,3 +38,80 @@ test "a finished crossing is kept though its total is never read, and a withdraw
   state.withdraw(unread)
   expect state.book.entries.map(entry => entry.total.number) == [1]
 }
+
+test "a stopped caller that's withdrawn late takes nothing from the caller that resumed" {
+  var state = idle(), tx = Tx.for_test()
+  stopped = state.place(:cross(Plan {}))
+  state.stop(edit tx)
+  resumed = state.place(:resume)
+
+  expect state.take_news(stopped) is [:stopped]
+  state.withdraw(stopped)
+  expect state.is_busy() and not state.has_news(resumed)
+}
+
+// Gives an order this many seconds before a STOP, and returns its news.
+fn State.work_for(edit self, order: Order, seconds: Int) -> List<News> {
+  var tx = Tx.for_test()
+  id = @place(order)
+  for _ in 0..seconds {
+    if @is_busy() { @tick(edit tx) }
+  }
+
+  @stop(edit tx)
+  news = @take_news(id)
+  @withdraw(id)
+  news
+}
+
+fn soundings_in(news: [News]) -> List<Sounding> {
+  news.filter_map(piece => if piece is :progress(sounding) { sounding } else { none })
+}
+
+const long_enough = 2_000
+
+test "a crossing gives the same soundings and flow, whichever second it's stopped in" {
+  order = Order.cross(Plan { first: 1, extra: 1 })
+  var unstopped = idle()
+  expected = unstopped.work_for(order, long_enough)
+
+  for seconds in 0..unstopped.time {
+    var state = idle()
+    news = state.work_for(order, seconds) + state.work_for(:resume, long_enough)
+    expect soundings_in(news) == soundings_in(expected)
+    expect state.book.entries is [entry]
+      and entry.total.flow == unstopped.book.entries[0].total.flow
+  }
+}
+
+type FewSoundings = Int where 1 <= it <= 4
+type Stint = Int where 0 <= it <= 300
+type Place = Int where 0 <= it <= 60_000
+
+// The crossing runs until it's stopped, and then a single sounding does.
+data Pause { crossing_for: Stint, sounding_for: Stint, sounding_at: Place }
+
+test "stops and single soundings change nothing of a crossing but its end" (
+  first: FewSoundings,
+  extra: FewSoundings,
+  pauses: List<Pause>,
+) {
+  var unstopped = idle(), state = idle(), news = List<News>()
+  var order = Order.cross(Plan { first, extra })
+  expected = unstopped.work_for(order, long_enough)
+
+  for pause in pauses {
+    news.append(state.work_for(order, pause.crossing_for))
+    if news.last() is not some(:stopped) { break }
+
+    _ = state.work_for(:sound(pause.sounding_at), pause.sounding_for)
+    expect state.book.entries.is_empty()
+    order = :resume
+  }
+
+  if news.last() is not some(:gauged(_, _)) { news.append(state.work_for(order, long_enough)) }
+  expect soundings_in(news) == soundings_in(expected)
+  expect state.book.entries is [entry]
+    and entry.total == Total { ..unstopped.book.entries[0].total, end: state.time - 1 }
+  expect state.place(:resume) fails :nothing_stopped
+}
