@@ -60,6 +60,16 @@ pub type State {
     crossing.width == @cableway.river.width and crossing.watch.latest == @cableway.river.level
   }
 
+  // That goes for a stopped one too, which has nothing left of a sounding that was cut short.
+  claim if @kept is some(Kept { crossing, .. }) {
+    crossing.width == @cableway.river.width
+      and crossing.watch.latest == @cableway.river.level
+      and crossing.sounder is none
+  }
+
+  // No crossing is kept while one is under way, so there's no copy that could finish it again.
+  claim if @job is some(job) and job.work is :crossing(_) { @kept is none }
+
   // The trolley never travels with the meter underwater, whatever the callers do.
   claim every method { travels_dry(old @cableway, @cableway) }
 
@@ -80,6 +90,15 @@ pub type State {
   claim every pub method except [place] {
     if @job is some(after) {
       old @job is some(before) and carries_on(before, after, @cableway.river.level)
+    }
+  }
+
+  // Only a STOP keeps a crossing, and only an order takes it away. Meanwhile it just watches.
+  claim every pub method except [place, stop] {
+    if old @kept is some(before) {
+      @kept is some(after) and waits_on(before, after, @cableway.river.level)
+    } else {
+      @kept is none
     }
   }
 
@@ -131,27 +150,42 @@ spec fn taken(work: Work) -> [Sounding] {
   if work is :crossing(crossing) { crossing.soundings } else { [] }
 }
 
-// The work is just what was ordered, and none of it is done yet.
-spec fn starts(work: Work, order: Order, level: Level) -> Bool {
+// The job is just what was ordered: new work that starts now, or the crossing that was kept.
+spec fn starts(job: Job, order: Order, before: State) -> Bool {
   match order {
-    :sound(position) => work is :sounding(sounder) and identical(sounder, Sounder(position))
-    :cross(plan) => work is :crossing(crossing)
+    :sound(position) => job.start == before.time
+      and job.work is :sounding(sounder)
+      and identical(sounder, Sounder(position))
+    :cross(plan) => job.start == before.time
+      and job.work is :crossing(crossing)
       and crossing.plan == plan
-      and crossing.watch.levels == [level]
+      and crossing.watch.levels == [before.cableway.river.level]
       and crossing.soundings.is_empty()
-    :resume => work is :crossing(_)
+    :resume => before.kept is some(kept)
+      and job.start == kept.start
+      and job.work is :crossing(crossing)
+      and identical(crossing, kept.crossing)
   }
 }
 
-// The job keeps its caller, its start and what was asked for, and a crossing forgets no level and
-// invents none.
+// The job keeps its caller, its start and what was asked for.
 spec fn carries_on(before: Job, after: Job, level: Level) -> Bool {
   after.order == before.order and after.start == before.start and match before.work {
     :sounding(was) => after.work is :sounding(now) and now.position == was.position
-    :crossing(was) => after.work is :crossing(now)
-      and now.plan == was.plan
-      and (now.watch.levels == was.watch.levels or now.watch.levels == was.watch.levels + [level])
+    :crossing(was) => after.work is :crossing(now) and is_same_crossing(was, now, level)
   }
+}
+
+spec fn waits_on(before: Kept, after: Kept, level: Level) -> Bool {
+  after.start == before.start
+    and is_same_crossing(before.crossing, after.crossing, level)
+    and after.crossing.soundings == before.crossing.soundings
+}
+
+// It keeps its plan, and it forgets no level and invents none.
+spec fn is_same_crossing(was: Crossing, now: Crossing, level: Level) -> Bool {
+  now.plan == was.plan
+    and (now.watch.levels == was.watch.levels or now.watch.levels == was.watch.levels + [level])
 }
 
 spec fn destination(work: Work) -> Position? {
@@ -194,21 +228,29 @@ pub fn State.place(edit self, order: Order) -> OrderId fails Refusal {
   // An order never displaces another, and an idle machine is never called busy.
   claim if old @job is not none { fails and identical(@job, old @job) }
   claim if old @job is none { never fails :busy }
+  claim if old @job is not none and order is :resume { fails :busy }
   claim if fails { identical(self, old self) }
 
-  // An idle machine takes any order that's between the banks, just as it's given.
+  // An idle machine takes any order just as it's given, unless it's beyond the far bank or there's
+  // nothing to resume.
   claim if old @job is none {
-    fails == (order is :sound(position) and position > @cableway.river.width)
+    if order is :sound(position) and position > @cableway.river.width {
+      fails :beyond_far_bank
+    } else if order is :resume and old @kept is none {
+      fails :nothing_stopped
+    } else {
+      succeeds
+    }
   }
+
+  // A single sounding leaves a stopped crossing as it was.
+  claim if order is :sound(_) { identical(@kept, old @kept) }
 
   // Its caller starts with no news, and nobody else's is touched.
   claim if succeeds { result > old @last_order and @unread(result).is_empty() }
   claim if succeeds { keeps_other_news(old self, self, result) }
   claim if succeeds {
-    @job is some(job)
-      and job.order == result
-      and job.start == @time
-      and starts(job.work, order, @cableway.river.level)
+    @job is some(job) and job.order == result and starts(job, order, old self)
   }
 
   if order is :sound(position) and position > @cableway.river.width { fail Refusal.beyond_far_bank }
@@ -250,12 +292,23 @@ pub fn State.stop(edit self, edit tx: Tx) {
   claim @job is none
   claim if old @job is some(job) { @unread(job.order).last() is some(:stopped) }
 
-  if edit @job is some(Job { start, work: :crossing(crossing), .. }) {
-    crossing.interrupt()
-    @kept = Kept { start, crossing }
+  // A crossing loses only the sounding that's under way, and any other STOP leaves what's kept.
+  claim if old @job is some(job) and job.work is :crossing(crossing) {
+    @kept is some(kept)
+      and kept.start == job.start
+      and kept.crossing.plan == crossing.plan
+      and identical(kept.crossing.watch, crossing.watch)
+      and kept.crossing.soundings == crossing.soundings
+  } else {
+    identical(@kept, old @kept)
   }
 
+  var job = copy @job else return
   @finish(edit tx, :stopped)
+  if edit job.work is :crossing(crossing) {
+    crossing.interrupt()
+    @kept = Kept { start: job.start, crossing }
+  }
 }
 
 // Makes a gauging used or unused. Returns false if the book doesn't hold it.
