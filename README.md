@@ -125,22 +125,32 @@ Mean levels, points and these flows are rounded to the nearest thousandth, with 
   comes, even if its sender has left. So send `STOP` on a connection that has no order waiting.
 
 ## What's proved
-Of the gauging that a crossing hands over:
+Of the gauging that a crossing hands over, however often it was stopped:
 - The strips cover the river's width exactly, with no gap or overlap, and each holds its sounding.
-- They're made of just the soundings that were reported during that crossing, one strip for each.
+- They're made of just the soundings that were reported during that crossing, to any of its callers,
+  one strip for each. No place is reported twice.
 - Each strip's flow is its width times its depth times its speed, to the nearest liter a second, and
   the total is their sum.
 - It's doubtful exactly when the river's greatest rise, its greatest fall, or one strip's share is
-  over its limit in the caller's order. That rise and that fall are the greatest from any level
-  since the order to any later one.
+  over its limit in the `CROSS`. That rise and that fall are the greatest from any level since the
+  `CROSS` to any later one, including those while it was stopped.
 - It has at least `first` soundings, and at most `extra` more. It has too large a share only when it
   has used them all, or an overloaded strip is under 3 mm wide.
 - The first soundings are one in each of `first` equal parts of the river. Each later one is in, or
   on the edge of, a strip that was over the caller's limit at the time.
 
+Of a stopped crossing:
+- A `STOP` keeps the crossing that it ends, with its options, its start and its finished soundings,
+  and no reading of one that was cut short. A crossing that ends in any other way isn't kept.
+- It stays until the machine takes a `CROSS` or a `RESUME`. Meanwhile it only notes the river's
+  level, whatever else callers do.
+- `RESUME` is refused just when the machine is busy, nothing is kept or the server is stopping.
+  Otherwise it carries on with that very crossing.
+- Nothing is kept while a crossing is under way or as it finishes, so none can finish twice.
+
 Of the total and the book:
 - The total has that gauging's flow, levels and doubts, the next number, and the times at which its
-  crossing was ordered and finished. Its `mean-level` is the weighted average described above.
+  `CROSS` was ordered and it finished. Its `mean-level` is the weighted average described above.
 - The book gains just the total that's queued for the caller, in the same second, and it's used just
   if it's good. No number is given twice.
 - A gauging leaves only when a book of 1,000 gains another, and it's the one that the rule names.
@@ -201,7 +211,8 @@ connection.
 
 **Only tested:** the accuracy (the depth as above, and in a steady river, speed within 1% and the
 usual crossing within 3% of the true flow on the beds of seeds 1 to 20, though a few others are just
-outside that), where in a strip a sounding is added, that orders finish, reading commands, that a
+outside that), where in a strip a sounding is added, that in a steady river a resumed crossing
+measures just what an unstopped one would, that orders finish, reading commands, that a
 `STOP`, `RIVER`, `ACCEPT` or `REJECT` is carried out, that `GAUGINGS`, `RATING` and `FLOW` go by the
 book and the level of that moment, wording replies and sending each one, the order of doubts, the
 clock's pace, noticing hang-ups, turning callers away when full, and that a shutdown is prompt.
