@@ -161,30 +161,32 @@ Of the rating that's made from a book:
 - Each used gauging is in just one point, and no other gauging is in any. A point has the rounded
   averages of its gaugings, and counts them and the doubtful ones.
 - The groups are in order of level, and gaugings at one level are never parted. Each group's average
-  flow is more than the last one's, and none could be cut between two levels so that the upper part
-  averaged more than the lower.
+  flow is more than that of the group below. Levels join only where they must: however a group is
+  cut between two levels, its upper part averages no more than its lower.
 - Every level from the lowest point to the highest has a flow, and no other level does. That flow is
   the point's, or is on the line between its two points. It has the doubt `gauging` exactly when one
   of them holds a doubtful gauging, and `gap` exactly when they're over 1 m apart.
 - A higher level never has less flow.
 
-Of each sounding:
-- Its depth is the drag correction of one reading, which was taken with the weight on the bed. That
-  correction never gives more depth than the line would show if it hung straight. That the depth is
-  never more than the real one, and at most 1 mm less, is only tested, though at every level and
-  over every height of the bed.
-- Its speed is the average of speeds that the meter showed at that place: 40 seconds at 0.6 of the
-  depth if that's under 0.75 m, and otherwise 40 each at 0.8 and 0.2. A second counts just when the
-  meter is in the water and within 2 cm of its setting. Both go by the corrected readings, which are
-  all that the machine sees.
+Of each sounding, going by the readings that it's given:
+- Its depth comes from one reading that shows the weight on the bed, and is corrected for drag. It's
+  never more than the line would show if it hung straight.
+- Its speed is the average of speeds that were read at that place: 40 seconds at 0.6 of the depth if
+  that's under 0.75 m, and otherwise 40 each at 0.8 and 0.2. A second counts just when the meter is
+  in the water and within 2 cm of its setting.
+
+That those readings are true to the river, and reach the sounding unchanged each second, is only
+tested. So it isn't proved that a depth, a speed or a flow is close to the real one.
 
 Of the machine, whatever the callers and the river do:
 - In any second in which the trolley moves, the meter is above the water from start to end. No
   command makes the trolley or the winch jump.
-- An idle machine takes any valid order until the server is stopping, and none after that.
+- An idle machine takes any valid `SOUND` or `CROSS` until the server is stopping, and no order
+  after that.
 - A new order never displaces one that's under way. The trolley moves only toward the place that
   this order is sounding, and a sounding is reported only with the trolley at its place.
-- An order ends only with its result, a `STOP`, or the withdrawal of its own caller.
+- An order ends only with its result, with a `STOP`, or when its own connection gives it up. That a
+  connection does so only as it ends, or as the server stops, is only tested.
 - An order's soundings and result are queued for that order alone, and a connection reads only the
   queue of the order that it placed.
 - Of the commands, only `RIVER` changes where the water is heading, and just as its caller asked.
@@ -194,25 +196,28 @@ Of the machine, whatever the callers and the river do:
   counter runs out.
 
 **Where the proofs stop:**
-- They start from a command once it's parsed, and end where a result is put into words and sent.
+- They say what a command does once it reaches the machine or the book. That each command is read
+  rightly and gets there, and that its reply is worded rightly and sent, is only tested.
 - The rules about the machine hold for each public method of `State`, including any that's added
-  later. Only the seven small functions that src/main.stet lists may call `shared_state.change`. One
-  of those that replaced the whole state, or a function in src/state.stet that edited it without
-  calling such a method, would go around the rules. There is none.
+  later. Code that changed the state in another way would go around them. There is none, and it
+  could only be in src/state.stet or in the seven small functions that src/main.stet lists.
 - The prover can't follow `pow`, `cos`, `atan` and the like, so the code holds their answers between
   bounds that mathematics gives (src/math_bounds.stet). That those bounds change no reading is only
   tested.
-- Which order a connection withdraws isn't proved for one that's ended by a panic or by its limit on
-  memory or time. Running out of memory isn't covered at all.
+- That a connection gives up just its own order isn't proved if it's ended by a panic, or by its
+  limit on memory or time. Running out of memory isn't covered at all.
 
 **Checked at run time:** that the made-up bed is in range, once, before the server listens; and that
 an order's queue is still there when its caller reads it, where a failure would end just that
 connection.
 
-**Only tested:** the accuracy (the depth as above, and in a steady river, speed within 1% and the
-usual crossing within 3% of the true flow on the beds of seeds 1 to 20, though a few others are just
-outside that), where in a strip a sounding is added, that in a steady river a resumed crossing
-measures just what an unstopped one would, that orders finish, reading commands, that a
-`STOP`, `RIVER`, `ACCEPT` or `REJECT` is carried out, that `GAUGINGS`, `RATING` and `FLOW` go by the
-book and the level of that moment, wording replies and sending each one, the order of doubts, the
-clock's pace, noticing hang-ups, turning callers away when full, and that a shutdown is prompt.
+**Also only tested:**
+- A depth is never more than the real one, and at most 1 mm less. That's tried at every level and
+  over every height of the bed.
+- In a steady river, a speed is within 1% of the real one. The usual crossing is within 3% of the
+  true flow on the beds of seeds 1 to 20, though a few others are just outside that.
+- In a steady river, a resumed crossing measures just what an unstopped one would.
+- Orders finish, and each extra sounding goes to the right place in its strip.
+- `GAUGINGS`, `RATING` and `FLOW` go by the book and the level of that moment.
+- Doubts come in their order, the clock keeps its pace, hang-ups are noticed, a full server turns
+  callers away, and a shutdown is prompt.
