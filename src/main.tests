@@ -24,6 +24,15 @@ fn ask(connection: Str, text: Str) -> Text {
   reply.bytes().utf8_lossy()
 }
 
+// Like `send`, but reads on until there are this many lines.
+fn ask_for_lines(connection: Str, text: Str, lines: Int) -> Text {
+  reply = write_bytes_until(connection, text, 10m, so_far => {
+    so_far.bytes().utf8_lossy().count("\n") >= lines
+  })
+
+  reply.bytes().utf8_lossy()
+}
+
 // Returns the number after the first `name=` in a reply.
 fn number(reply: Str, name: Str) -> F64 {
   value = reply.words().filter_map(word => word.strip_prefix("{name}=")).first()
@@ -680,13 +689,10 @@ test "a caller that hangs up during a crossing frees the machine" with scenarios
 
 // A sends the order, and B stops it just after this many SOUNDING lines. Returns those lines.
 fn stop_after(order: Str, soundings: Int) -> Text {
-  start = write_bytes_until("a", "{order}\n", 10m, so_far => {
-    so_far.bytes().utf8_lossy().count("\n") >= soundings
-  })
-
+  start = ask_for_lines("a", "{order}\n", soundings)
   expect ask("b", "STOP\n") == "OK\n"
   expect ask("a", "") == "ERR stopped\n"
-  start.bytes().utf8_lossy()
+  start
 }
 
 // Returns one field from each of a reply's lines of this kind.
@@ -866,6 +872,48 @@ test "a surge that passes while a crossing is stopped makes it doubtful" with sc
     expect ask("a", "RESUME\n").ends_with(
       " first-level=5.000 last-level=5.000 rise=0.151 fall=0.151 verdict=doubtful doubts=rise,fall\n"
     )
+  })
+}
+
+// The machine is idle, and for a while the trolley stays where this STATUS reply showed it.
+fn expect_standstill(status: Str) {
+  wait(2s)
+  later = send("b", "STATUS\n")
+  expect later.contains(" machine=idle ")
+  expect number(later, "position") == number(status, "position")
+}
+
+test "a STOP also ends the orders that are waiting behind the one under way" with scenarios {
+  rest = "CROSS first=2 share=100\nGAUGINGS\nSOUND 27.5\nRESUME 1\nRESUME\n"
+  (together, later) = each((rest, ""), ("", rest))
+  with_server(() => {
+    expect sounded_at(ask_for_lines("a", "CROSS first=4 share=100\n{together}", 1)) == [7.5]
+    expect sounded_at(ask_for_lines("a", later, 1)) == [22.5]
+    expect_standstill(send("b", "STOP\nSTATUS\n"))
+    expect send("a", "").lines() == [
+      "ERR stopped",
+      "ERR stopped",
+      "OK gaugings=0 used=0",
+      "ERR stopped",
+      "ERR bad-argument usage: RESUME",
+      "ERR stopped",
+    ]
+
+    reply = ask("a", "RESUME\n")
+    expect sounded_at(reply) == [37.5, 52.5]
+    expect last_line(reply).starts_with("OK flow=231.223 strips=4 number=1 ")
+  })
+}
+
+test "one STOP ends a thousand waiting crossings, even if their caller has hung up" with scenarios {
+  hangs_up = each(false, true)
+  with_server(() => {
+    orders = "CROSS first=4 share=100\n" + "CROSS first=2 share=100\n".repeat(1_000)
+    _ = ask_for_lines("a", orders, 2)
+    if hangs_up { close("a") }
+    expect_standstill(send("b", "STOP\nSTATUS\n"))
+    if not hangs_up { expect send("a", "") == "ERR stopped\n".repeat(1_001) }
+    expect last_line(ask("b", "RESUME\n")).starts_with("OK flow=231.223 strips=4 number=1 ")
   })
 }
 
