@@ -952,11 +952,13 @@ table Waiting | line: Str    | reply_start: Str {
 
 type Backlog = List<Waiting> where it.size <= 30
 
+fn lines_of(commands: [Waiting]) -> Text { commands.map(command => "{command.line}\n").join("") }
+
 test "a shutdown is prompt, and answers every command that has arrived" (backlog: Backlog)
     with scenarios {
   with_server(() => {
     commands = [Waiting.sound] + backlog
-    expect send("a", commands.map(command => "{command.line}\n").join("")) == ""
+    expect send("a", lines_of(commands)) == ""
     since = checkpoint()
     send_sigterm()
     expect since.exit_codes() == [0]
@@ -965,6 +967,44 @@ test "a shutdown is prompt, and answers every command that has arrived" (backlog
     replies = send("a", "")
     expect replies.lines().size == commands.size
     for i, reply in replies.lines() { expect reply.starts_with(commands[i].reply_start) }
+  })
+}
+
+type CutInResume = Int where 0 <= it <= 6
+
+test "a STOP refuses just the orders whose whole lines have arrived" (
+  together: Backlog,
+  later: Backlog,
+  cut: CutInResume,
+) with scenarios {
+  under_way = each("SOUND 60", "CROSS first=2 share=100", "RESUME")
+  with_server(() => {
+    _ = stop_after("CROSS first=2 share=100", 1)
+    _ = write_bytes("a", "{under_way}\n{lines_of(together)}", 200ms)
+    _ = write_bytes("a", lines_of(later) + "RESUME"[..cut], 200ms)
+    expect_standstill(send("b", "STOP\nSTATUS\n"))
+
+    commands = [Waiting.sound] + together + later
+    replies = send("a", "").lines()
+    expect replies.size == commands.size
+    for i, command in commands {
+      is_order = command is :sound | :cross | :resume
+      expect replies[i].starts_with(if is_order { "ERR stopped" } else { command.reply_start })
+    }
+
+    left: List<F64> = if under_way.starts_with("CROSS") { [15.0, 45.0] } else { [45.0] }
+    expect sounded_at(ask("a", "RESUME\n"[cut..])) == left
+  })
+}
+
+test "a STOP holds however many orders are waiting" with scenarios {
+  size = each(32 << 10, (64 << 10) - 8, 64 << 10, 100 << 10)
+  with_server(() => {
+    orders = "SOUND 1\n".repeat(size / 8)
+    _ = ask_for_lines("a", "CROSS first=2 share=100\n{orders}", 1)
+    expect_standstill(send("b", "STOP\nSTATUS\n"))
+    expect send("a", "").count("ERR stopped\n") == 1 + size / 8
+    expect sounded_at(ask("b", "RESUME\n")) == [45.0]
   })
 }
 
