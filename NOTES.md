@@ -25,6 +25,7 @@ None.
 13. A crossing never loses or repeats a finished sounding, however often it's stopped, and takes no
     more in all than its `CROSS` allowed.
 14. A resumed crossing enters the book just once, and only when it finishes.
+15. No order that was waiting behind a stopped one moves the machine or discards its crossing.
 
 ## Other rules
 - Reaching a limit exactly isn't doubtful. Shares are shown rounded up, so they may add up to a
@@ -53,5 +54,6 @@ None.
 - A caller that only closes its sending side still gets its replies. One that hangs up loses its
   order, and if that's a `RESUME`, the whole crossing. A hang-up may not be noticed until a sounding
   or two later, and a `STOP` that comes before then still keeps the crossing.
+- A `STOP` that finds the machine idle does nothing, even if a caller's next order is about to start.
 - A `RIVER` command replaces any change of level that's under way.
 - A command's name may be in either case. Options are in lower case, and each may be given once.

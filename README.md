@@ -40,7 +40,7 @@ Positions are from the left bank. Levels are from the lowest point of the bed: t
 |-|-|
 | `SOUND position` | Measures one place. `depth` is corrected for drag, `line` and `angle` are the raw readings at the bed, and `speed` is the average from surface to bed. |
 | `CROSS [option=value …]` | Sends a `SOUNDING` line as each is taken, then the `STRIP` lines from left to right, then the total. |
-| `STOP` | Ends the order that's under way, if any. Its caller gets `ERR stopped`. A crossing is kept, to be resumed. |
+| `STOP` | Ends the order that's under way, if any. Its caller gets `ERR stopped`, for it and for each order that's waiting behind it. A crossing is kept, to be resumed. |
 | `RESUME` | Carries on with the crossing that's kept, or answers `ERR nothing-stopped`. Sends a `SOUNDING` line for each one taken from then on, then the `STRIP` lines and the total of the whole crossing. |
 | `STATUS` | Gives `time`, `machine` (`idle` or `busy`), `width`, `level`, `position`, `line`, `angle` and `meter` (`dry` or `wet`). |
 | `RIVER level seconds` | Moves the water steadily to a level from 4 to 10 m, over 0 to 604800 seconds. `RIVER 9 3600` is a flood. |
@@ -74,6 +74,13 @@ order. `ERR bad-argument` comes with the command's usage. When the server stops,
 under way and any that are waiting behind it get `ERR shutdown`. The connection is closed after
 `ERR unknown-command`, `ERR too-long` (over 256 bytes) and `ERR full` (too many callers), and after
 a minute's silence between commands.
+
+## Stopping the machine
+When a `STOP` ends a caller's order, every `SOUND`, `CROSS` and `RESUME` that's waiting behind it on
+that connection gets `ERR stopped` in its turn, and does nothing. An order is waiting if its whole
+line arrived before the `STOP`. Other waiting lines are answered as usual, and so is an order with a
+bad argument. To go on, read those replies and then send an order. One that's sent sooner may be
+refused too.
 
 ## Resuming a crossing
 A crossing that `STOP` ends is kept until it's resumed, or the machine takes a new `CROSS`. Single
@@ -121,6 +128,8 @@ Mean levels, points and these flows are rounded to the nearest thousandth, with 
 - The banks are upright and the bed never dries, so the river has the same width at every level.
 - A rated flow's verdict doesn't say how well its gaugings agree. One that's good but far out is
   averaged with its neighbors until it's rejected.
+- If over 64 KB is waiting behind a stopped order, the server can't tell where it ends. So every
+  later order on that connection gets `ERR stopped`, and its caller has to connect again.
 - Closing the sending side cancels nothing. A `STOP` ends whichever order is under way when its turn
   comes, even if its sender has left. So send `STOP` on a connection that has no order waiting.
 

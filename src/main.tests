@@ -1005,6 +1005,17 @@ test "a STOP holds however many orders are waiting" with scenarios {
     expect_standstill(send("b", "STOP\nSTATUS\n"))
     expect send("a", "").count("ERR stopped\n") == 1 + size / 8
     expect sounded_at(ask("b", "RESUME\n")) == [45.0]
+
+    // Past the limit in README.md, that connection's later orders are refused too.
+    expect ask("a", "SOUND 1\n").starts_with(if size > 64 << 10 { "ERR stopped" } else { "OK " })
+  })
+}
+
+test "a place beyond the far bank is a bad argument, even behind a stopped order" with scenarios {
+  with_server(() => {
+    expect send("a", "SOUND 60\nSOUND 60.001\nSOUND 60\n") == ""
+    expect send("b", "STOP\n") == "OK\n"
+    expect send("a", "") == "ERR stopped\nERR bad-argument usage: SOUND 0..WIDTH\nERR stopped\n"
   })
 }
 

@@ -108,6 +108,7 @@ pub fn parse_error_reply(error: ParseError) -> Text {
 }
 
 pub const shutdown_reply = "ERR shutdown\n"
+pub const stopped_reply = "ERR stopped\n"
 pub const no_gauging_reply = "ERR no-gauging\n"
 
 pub fn refusal_reply(refusal: Refusal) -> Text {
@@ -123,7 +124,7 @@ pub fn news_reply(news: News) -> Text {
     :progress(sounding) => "SOUNDING {sounding_fields(sounding)}\n"
     :gauged(gauging, total) => gauging_reply(gauging, total)
     :sounded(sounding) => "OK {sounding_fields(sounding)}\n"
-    :stopped => "ERR stopped\n"
+    :stopped => stopped_reply
   }
 }
 

@@ -209,6 +209,10 @@ pub fn new(take river: River) -> SharedState<State> {
 
 pub fn State.is_busy(self) -> Bool { @job is not none }
 
+pub fn State.is_beyond_far_bank(self, order: Order) -> Bool {
+  order is :sound(position) and position > @cableway.river.width
+}
+
 pub fn State.change_river(edit self, level: Level, duration: Seconds) {
   claim @cableway.river.heads_for(level, duration)
   claim if duration > 0 { @cableway.river.level == old @cableway.river.level }
@@ -253,7 +257,7 @@ pub fn State.place(edit self, order: Order) -> OrderId fails Refusal {
     @job is some(job) and job.order == result and starts(job, order, old self)
   }
 
-  if order is :sound(position) and position > @cableway.river.width { fail Refusal.beyond_far_bank }
+  if @is_beyond_far_bank(order) { fail Refusal.beyond_far_bank }
   if @is_busy() { fail Refusal.busy }
 
   (start, work) = match order {

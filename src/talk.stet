@@ -3,6 +3,7 @@ import net
 import shared_state
 import tasks
 import server/listener
+import ./backlog { Backlog }
 import ./book { Book }
 import ./protocol { Command }
 import ./rating { Rating }
@@ -38,9 +39,11 @@ pub fn handle_connection(edit connection: listener.Connection) {
     last protocol.parse returned command and command == :mark(number, is_used)
   }
 
+  var backlog = Backlog()
   loop {
     connection.mark_idle()
     line = connection.read_line(max_line_size)
+    backlog.advance()
     command = protocol.parse(line) catch error {
       connection.send(protocol.parse_error_reply(error))
 
@@ -49,11 +52,11 @@ pub fn handle_connection(edit connection: listener.Connection) {
       continue
     }
 
-    run_command(edit connection, command)
+    run_command(edit connection, edit backlog, command)
   }
 }
 
-fn run_command(edit connection: listener.Connection, command: Command) {
+fn run_command(edit connection: listener.Connection, edit backlog: Backlog, command: Command) {
   match command {
     :status => connection.send(shared_state.read(Shared, protocol.status_reply))
     :truth => {
@@ -68,7 +71,8 @@ fn run_command(edit connection: listener.Connection, command: Command) {
       stop()
       connection.send("OK\n")
     }
-    :order(order) => run_order(edit connection, order)
+    :order(order) if backlog.is_stopped() => connection.send(stopped_order_reply(order))
+    :order(order) => run_order(edit connection, edit backlog, order)
     :gaugings => connection.send(protocol.gaugings_reply(book_now().value))
     :mark(number, is_used) => {
       connection.send(if mark(number, is_used) { "OK\n" } else { protocol.no_gauging_reply })
@@ -80,6 +84,12 @@ fn run_command(edit connection: listener.Connection, command: Command) {
       connection.send(protocol.flow_reply(Rating(book.value), asked else now))
     }
   }
+}
+
+// A bad argument gets its usual answer, even behind a stopped order.
+fn stopped_order_reply(order: Order) -> Text {
+  is_bad = shared_state.read(Shared, state => state.is_beyond_far_bank(order))
+  if is_bad { protocol.refusal_reply(:beyond_far_bank) } else { protocol.stopped_reply }
 }
 
 fn book_now() -> Frozen<Book> { shared_state.read(Shared, state => state.book) }
@@ -119,7 +129,7 @@ fn withdraw(order: OrderId) {
   shared_state.change(Shared, (state, _) => state.withdraw(order))
 }
 
-fn run_order(edit connection: listener.Connection, order: Order) {
+fn run_order(edit connection: listener.Connection, edit backlog: Backlog, order: Order) {
   // It reads the news of the order that it placed, and in the end withdraws that one alone.
   claim before State.take_news(_, id) { last place returned mine and mine == id }
   claim if succeeds { withdraws_its_own() }
@@ -133,7 +143,7 @@ fn run_order(edit connection: listener.Connection, order: Order) {
   id = place(order) catch refusal { return connection.send(protocol.refusal_reply(refusal)) }
 
   _placed = Placed { order: id }
-  send_news(edit connection, id)
+  send_news(edit connection, edit backlog, id)
 }
 
 // Once its order is placed, that one is withdrawn, and no other.
@@ -143,7 +153,7 @@ spec fn withdraws_its_own() -> Bool {
   }
 }
 
-fn send_news(edit connection: listener.Connection, id: OrderId) {
+fn send_news(edit connection: listener.Connection, edit backlog: Backlog, id: OrderId) {
   claim State.withdraw never called and place never called
 
   // The only news that it words for its caller is what it has just taken.
@@ -162,6 +172,8 @@ fn send_news(edit connection: listener.Connection, id: OrderId) {
     )
 
     for news in take_news(id) {
+      // This comes first, or an order that's sent on reading the reply could be stopped too.
+      if news is :stopped { backlog.stop(edit connection) }
       connection.send(protocol.news_reply(news))
       if news is not :progress(_) { return }
     }
