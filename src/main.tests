@@ -8,6 +8,10 @@ fn with_server(scenario: fn()) {
   scenarios.run(main, settings: ["--listen", "127.0.0.1:8090"], scenario)
 }
 
+fn with_slow_server(scenario: fn()) {
+  scenarios.run(main, settings: ["--listen", "127.0.0.1:8090", "--pace", "1"], scenario)
+}
+
 // Sends text on the named connection, which stays open, and returns what arrives within a second.
 fn send(connection: Str, text: Str) -> Text {
   write_bytes(connection, text, 1s).bytes().utf8_lossy()
@@ -204,7 +208,7 @@ test "in a fast flood, only seconds with the meter near its setting count" with 
 }
 
 test "a caller that waits minutes for a sounding isn't dropped as idle" with scenarios {
-  scenarios.run(main, settings: ["--listen", "127.0.0.1:8090", "--pace", "1"], () => {
+  with_slow_server(() => {
     expect ask("a", "SOUND 60\n").starts_with("OK position=60.000 ")
     expect number(send("a", "STATUS\n"), "time") > 120.0
   })
@@ -809,7 +813,7 @@ test "a sounding that was cut short keeps none of its readings" with scenarios {
 }
 
 test "a crossing that's stopped after its last sounding has only its report left" with scenarios {
-  scenarios.run(main, settings: ["--listen", "127.0.0.1:8090", "--pace", "1"], () => {
+  with_slow_server(() => {
     soundings = stop_after("CROSS first=1 share=100", 1)
     expect ask("b", "GAUGINGS\n") == "OK gaugings=0 used=0\n"
 
@@ -1038,5 +1042,29 @@ test "a shutdown doesn't wait for an idle caller" with scenarios {
     send_sigterm()
     expect since.exit_codes() == [0]
     expect checkpoint().at - since.at < 1000
+  })
+}
+
+// The connection hears nothing until a minute after `since`, and within five seconds more it's told
+// that it's idle and is closed.
+fn expect_idle_after_a_minute(connection: Str, since: scenarios.Checkpoint) {
+  quiet = write_bytes(connection, "", Duration.from_ms(since.at + 59_900 - checkpoint().at))
+  expect quiet.bytes().is_empty() and not quiet.is_closed()
+
+  goodbye = write_bytes(connection, "", 5s)
+  expect goodbye.bytes() == "ERR idle\n" and goodbye.is_closed()
+}
+
+test "a connection that's held ready for a STOP stays open while the machine works" with scenarios {
+  with_slow_server(() => {
+    expect send("b", "STATUS\n").starts_with("OK ")
+    expect send("c", "") == ""
+    expect send("a", "CROSS\n") == ""
+    wait(5m)
+
+    stopped = checkpoint()
+    expect send("c", "STOP\n") == "OK\n"
+    expect last_line(ask("a", "")) == "ERR stopped"
+    expect_idle_after_a_minute("b", stopped)
   })
 }
