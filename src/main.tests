@@ -1068,3 +1068,37 @@ test "a connection that's held ready for a STOP stays open while the machine wor
     expect_idle_after_a_minute("b", stopped)
   })
 }
+
+// What the caller that's watched sends, and then what the operator and the crew do. Each of these
+// starts its minute again.
+table Activity | watched: Str | operator: Str | crew: Str | duration: Duration {
+  command      | "TRUTH\n"    | ""            | ""        | 10ms
+  part_of_line | " "          | ""            | ""        | 10ms
+  brief_order  | ""           | "SOUND 60\n"  | "STOP\n"  | 10ms
+  long_order   | ""           | "SOUND 60\n"  | "STOP\n"  | 70s
+  whole_order  | ""           | "SOUND 0\n"   | ""        | 5m
+}
+
+type UnderAMinute = Int where 0 <= it <= 59
+type Activities = List<(UnderAMinute, Activity)> where it.size <= 3
+
+test "a connection is closed after just an unbroken minute of silence and an idle machine" (
+  activities: Activities,
+) with scenarios {
+  with_slow_server(() => {
+    var since = checkpoint()
+    _ = write_bytes("watched", "", 1ms)
+    for i, (pause, activity) in activities {
+      wait(Duration.from_seconds(pause))
+      expect not write_bytes("watched", activity.watched, 1ms).is_closed()
+      _ = write_bytes("operator-{i}", activity.operator, activity.duration)
+      since = checkpoint()
+      _ = write_bytes("crew-{i}", activity.crew, 1ms)
+    }
+
+    // Other callers don't keep it open unless the machine works.
+    wait(30s)
+    expect send("other", "STOP\nRESUME\nRIVER 6 100\n") == "OK\nERR nothing-stopped\nOK\n"
+    expect_idle_after_a_minute("watched", since)
+  })
+}

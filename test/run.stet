@@ -3,6 +3,7 @@
 // port in PORT.
 import net
 import settings
+import tasks
 import ./harness { call, number, read_lines, with_server }
 
 fn cross_in_a_crowd(port: net.Port) {
@@ -32,17 +33,21 @@ fn cross_in_a_crowd(port: net.Port) {
   if not total.ends_with(" verdict=good") { panic("a steady river was doubted") }
 }
 
-fn fill_up(port: net.Port, max_files: Int) {
+// Returns the callers that got in.
+fn fill_up(port: net.Port, max_files: Int) -> List<net.Conn> {
   var seated = List<net.Conn>()
   loop {
     caller = net.connect("127.0.0.1", port)
     caller.add("STOP\n")
     reply = (caller.next() else panic("a caller got no reply")).utf8_lossy()
-    if reply == "ERR full\n" { break }
+    if reply == "ERR full\n" { return seated }
     if reply != "OK\n" or seated.size == max_files { panic("expected ERR full, not {reply}") }
     seated.push(caller)
   }
+}
 
+fn sound_when_full(port: net.Port, max_files: Int) {
+  seated = fill_up(port, max_files)
   seated[0].add("SOUND 1\n")
   _ = Net.shutdown(seated[0])
   if not read_lines(seated[0])[0].starts_with("OK position=1.000 ") {
@@ -50,8 +55,26 @@ fn fill_up(port: net.Port, max_files: Int) {
   }
 }
 
+fn stop_when_full(port: net.Port, max_files: Int) {
+  held = net.connect("127.0.0.1", port)
+  crossing = call(port, "CROSS first=500\n".repeat(10))
+
+  // By default, a full listener gives away the place of a caller that has said nothing for 5 s.
+  _ = tasks.sleep(6s)
+  _seated = fill_up(port, max_files)
+
+  held.add("STOP\n")
+  _ = Net.shutdown(held)
+  if read_lines(held) != ["OK"] {
+    panic("the connection that was held for a STOP lost its place")
+  }
+
+  if read_lines(crossing).last() != "ERR stopped" { panic("a full server's machine didn't stop") }
+}
+
 fn main() {
   port = settings.port("PORT") else panic("PORT isn't set")
   with_server(port, 1_024, () => cross_in_a_crowd(port))
-  with_server(port, 128, () => fill_up(port, 128))
+  with_server(port, 128, () => sound_when_full(port, 128))
+  with_server(port, 128, () => stop_when_full(port, 128))
 }
