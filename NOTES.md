@@ -1,7 +1,9 @@
 # Notes
 
 ## Open questions about the spec
-None.
+- Should a full server make room for a new caller by closing one that has never spoken? It doesn't,
+  since that one may be held ready for a `STOP`. So silent connections can keep new callers out
+  until the machine has been idle for a minute.
 
 ## Rules that must always hold
 1. The strips cover the river's width exactly, with no gap or overlap.
@@ -55,5 +57,6 @@ None.
   order, and if that's a `RESUME`, the whole crossing. A hang-up may not be noticed until a sounding
   or two later, and a `STOP` that comes before then still keeps the crossing.
 - A `STOP` that finds the machine idle does nothing, even if a caller's next order is about to start.
+- Any byte breaks a caller's silence, even if it doesn't finish a line.
 - A `RIVER` command replaces any change of level that's under way.
 - A command's name may be in either case. Options are in lower case, and each may be given once.

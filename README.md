@@ -72,8 +72,7 @@ There is one machine, and an order gets `ERR busy` while another is under way. A
 commands are answered one after another, so use a second connection to watch, stop or flood an
 order. `ERR bad-argument` comes with the command's usage. When the server stops, the order that's
 under way and any that are waiting behind it get `ERR shutdown`. The connection is closed after
-`ERR unknown-command`, `ERR too-long` (over 256 bytes) and `ERR full` (too many callers), and after
-a minute's silence between commands.
+`ERR unknown-command`, `ERR too-long` (over 256 bytes), `ERR full` (too many callers) and `ERR idle`.
 
 ## Stopping the machine
 When a `STOP` ends a caller's order, every `SOUND`, `CROSS` and `RESUME` that's waiting behind it on
@@ -81,6 +80,10 @@ that connection gets `ERR stopped` in its turn, and does nothing. An order is wa
 line arrived before the `STOP`. Other waiting lines are answered as usual, and so is an order with a
 bad argument. To go on, read those replies and then send an order. One that's sent sooner may be
 refused too.
+
+A connection can be held ready for a `STOP`, even if it has never spoken, since silence counts only
+while the machine is idle. It gets `ERR idle` and is closed once it has been silent, and the machine
+idle, for an unbroken real minute, or up to five seconds later.
 
 ## Resuming a crossing
 A crossing that `STOP` ends is kept until it's resumed, or the machine takes a new `CROSS`. Single

@@ -1046,9 +1046,9 @@ test "a shutdown doesn't wait for an idle caller" with scenarios {
 }
 
 // The connection hears nothing until a minute after `since`, and within five seconds more it's told
-// that it's idle and is closed.
+// that it's idle and is closed. A scene's reads linger, so its times can be out by up to 250 ms.
 fn expect_idle_after_a_minute(connection: Str, since: scenarios.Checkpoint) {
-  quiet = write_bytes(connection, "", Duration.from_ms(since.at + 59_900 - checkpoint().at))
+  quiet = write_bytes(connection, "", Duration.from_ms(since.at + 59_750 - checkpoint().at))
   expect quiet.bytes().is_empty() and not quiet.is_closed()
 
   goodbye = write_bytes(connection, "", 5s)
@@ -1072,8 +1072,8 @@ test "a connection that's held ready for a STOP stays open while the machine wor
 // What the caller that's watched sends, and then what the operator and the crew do. Each of these
 // starts its minute again.
 table Activity | watched: Str | operator: Str | crew: Str | duration: Duration {
-  command      | "TRUTH\n"    | ""            | ""        | 10ms
-  part_of_line | " "          | ""            | ""        | 10ms
+  command      | "TRUTH\n"    | ""            | ""        | 0s
+  part_of_line | " "          | ""            | ""        | 0s
   brief_order  | ""           | "SOUND 60\n"  | "STOP\n"  | 10ms
   long_order   | ""           | "SOUND 60\n"  | "STOP\n"  | 70s
   whole_order  | ""           | "SOUND 0\n"   | ""        | 5m
@@ -1090,7 +1090,10 @@ test "a connection is closed after just an unbroken minute of silence and an idl
     _ = write_bytes("watched", "", 1ms)
     for i, (pause, activity) in activities {
       wait(Duration.from_seconds(pause))
-      expect not write_bytes("watched", activity.watched, 1ms).is_closed()
+      expect not write_bytes("watched", activity.watched, 100ms).is_closed()
+      since = checkpoint()
+      if activity.operator.is_empty() { continue }
+
       _ = write_bytes("operator-{i}", activity.operator, activity.duration)
       since = checkpoint()
       _ = write_bytes("crew-{i}", activity.crew, 1ms)

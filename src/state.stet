@@ -33,7 +33,7 @@ pub type State {
   pub readonly time: Int = 0,  // simulated seconds since the server started
   job: Job? = none,
   kept: Kept? = none,
-  last_order: OrderId = 0,
+  pub readonly last_order: OrderId = 0,
 
   // News outlives its job, so a caller that reads slowly doesn't hold up the machine.
   news: Table<OrderId, List<News>> = Table(),

@@ -12,8 +12,11 @@ import ./total { GaugingNumber }
 import ./units { Level, Seconds }
 
 const max_line_size = 256
+const max_silence = 60s
 
 pub const options: listener.Options = listener.Options {
+  idle_timeout: 1s,         // how often next_line looks at the machine
+  evict_when_full: :never,  // a caller that hasn't spoken may be holding its place for a STOP
   shutdown_timeout: 4s,
   files_per_connection: 0,
   memory_per_connection: 256 << 10,  // for the report of the largest crossing, or a full book
@@ -41,8 +44,7 @@ pub fn handle_connection(edit connection: listener.Connection) {
 
   var backlog = Backlog()
   loop {
-    connection.mark_idle()
-    line = connection.read_line(max_line_size)
+    line = next_line(edit connection) else return connection.send("ERR idle\n")
     backlog.advance()
     command = protocol.parse(line) catch error {
       connection.send(protocol.parse_error_reply(error))
@@ -54,6 +56,28 @@ pub fn handle_connection(edit connection: listener.Connection) {
 
     run_command(edit connection, edit backlog, command)
   }
+}
+
+// Returns none once the caller has been silent, and the machine idle, for all of `max_silence`.
+fn next_line(edit connection: listener.Connection) -> List<u8>? {
+  var seen = activity(connection), since = Clock.monotonic()
+  connection.mark_idle()
+  loop {
+    { return connection.read_line(max_line_size) } catch :idle {}
+
+    now = activity(connection)
+    if now.is_busy or now != seen { since = Clock.monotonic() }
+    if Clock.monotonic() - since >= max_silence { return none }
+    seen = now
+  }
+}
+
+// This changes with each part of a line, and with each order, however brief.
+data Activity { unread: Int, last_order: OrderId, is_busy: Bool }
+
+fn activity(connection: listener.Connection) -> Activity {
+  (last_order, is_busy) = shared_state.read(Shared, state => (state.last_order, state.is_busy()))
+  Activity { unread: connection.buffered_size(), last_order, is_busy }
 }
 
 fn run_command(edit connection: listener.Connection, edit backlog: Backlog, command: Command) {
