@@ -1,4 +1,5 @@
 // These tests run the real main on a simulated network and clock.
+import net
 import tasks
 import server/scenarios { checkpoint, close, send_sigterm, wait, write_bytes, write_bytes_until }
 import ./gauging { Limits }
@@ -1103,5 +1104,38 @@ test "a connection is closed after just an unbroken minute of silence and an idl
     wait(30s)
     expect send("other", "STOP\nRESUME\nRIVER 6 100\n") == "OK\nERR nothing-stopped\nOK\n"
     expect_idle_after_a_minute("watched", since)
+  })
+}
+
+// Sends text on a new connection, closes its sending side, and returns all that comes back.
+fn send_and_finish(text: Str) -> Text {
+  scenarios.main_host().run_function(() => {
+    socket = net.connect("127.0.0.1", 8090)
+    socket.add(text)
+    Net.shutdown(socket)
+
+    var received = List<u8>()
+    while socket.next() is some(bytes) { received.extend(bytes) }
+    received.utf8_lossy()
+  })
+}
+
+test "a STOP behind blank lines is obeyed" with scenarios {
+  with_server(() => {
+    expect send("a", "CROSS\n") == ""
+    reply = write_bytes("b", "\n\r\n \t\nSTOP\n", 1s)
+    expect reply.bytes() == "OK\n" and not reply.is_closed()
+    expect send("a", "") == "ERR stopped\n"
+  })
+}
+
+test "a STOP that's unfinished, or is behind an unknown command, isn't obeyed" with scenarios {
+  with_server(() => {
+    _ = stop_after("CROSS", 1)
+    expect send("a", "RESUME\n") == ""
+    expect send_and_finish("GAUGINGS\nSTOP") == "OK gaugings=0 used=0\nERR unfinished-line\n"
+    expect send_and_finish("GAUGINGS\n ") == "OK gaugings=0 used=0\n"
+    expect send_and_finish("SWIM\nSTOP\n") == "ERR unknown-command\n"
+    expect ask("a", "").ends_with(" verdict=good\n")
   })
 }
