@@ -1139,3 +1139,50 @@ test "a STOP that's unfinished, or is behind an unknown command, isn't obeyed" w
     expect ask("a", "").ends_with(" verdict=good\n")
   })
 }
+
+table LineKind | words: Str  | reply: Str {
+  empty        | ""          | ""
+  blank        | "\t  \t"    | ""
+  stop         | " STOP\t"   | "OK\n"
+  flood        | "RIVER 6 0" | "OK\n"
+  mistake      | "STOP it"   | "ERR bad-argument usage: STOP\n"
+}
+
+type FewLines = List<(LineKind, Bool)> where it.size <= 8
+type CutInLine = Int where 0 <= it <= 10
+
+test "every line but a blank one gets one reply, and only a whole one is obeyed" (
+  lines: FewLines,
+  last: LineKind,
+  cut: CutInLine,
+) with scenarios {
+  order = each("", "SOUND 0\n")
+  with_server(() => {
+    var sent = "{order}", expected = send_and_finish(order)
+    for (line, has_cr) in lines {
+      sent.add(line.words + if has_cr { "\r\n" } else { "\n" })
+      expected.add(line.reply)
+    }
+
+    unfinished = "{last.words}\r".first_bytes(cut)
+    if not unfinished.is_blank() { expected.add("ERR unfinished-line\n") }
+    expect send_and_finish(sent + unfinished) == expected
+
+    is_flooded = lines.any(((line, _)) => line is :flood)
+    expect whole(send("a", "TRUTH\n"), "level") == if is_flooded { 6 } else { 5 }
+  })
+}
+
+test "other white space, long lines and HTTP aren't taken for blank or unfinished lines"
+    with scenarios {
+  with_server(() => {
+    for line in ["\u{c}", "\r ", "\u{a0}"] {
+      expect send_and_finish("{line}\nSTOP\n") == "ERR unknown-command\n"
+    }
+
+    expect send_and_finish(" ".repeat(256) + "\nSTOP\n") == "OK\n"
+    expect send_and_finish(" ".repeat(257) + "\nSTOP\n") == "ERR too-long\n"
+    expect send_and_finish("x".repeat(300)) == "ERR too-long\n"
+    expect send_and_finish("POST / HTTP/1.1\r\n\r\nSTOP\nSTOP") == ""
+  })
+}
