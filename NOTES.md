@@ -57,6 +57,8 @@
   order, and if that's a `RESUME`, the whole crossing. A hang-up may not be noticed until a sounding
   or two later, and a `STOP` that comes before then still keeps the crossing.
 - A `STOP` that finds the machine idle does nothing, even if a caller's next order is about to start.
-- Any byte breaks a caller's silence, even if it doesn't finish a line.
+- Any byte breaks a caller's silence, even one of a blank or unfinished line.
+- A blank line of over 256 bytes is too long. One that's cut off between its CR and its LF is still
+  blank.
 - A `RIVER` command replaces any change of level that's under way.
 - A command's name may be in either case. Options are in lower case, and each may be given once.

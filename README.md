@@ -74,6 +74,10 @@ order. `ERR bad-argument` comes with the command's usage. When the server stops,
 under way and any that are waiting behind it get `ERR shutdown`. The connection is closed after
 `ERR unknown-command`, `ERR too-long` (over 256 bytes), `ERR full` (too many callers) and `ERR idle`.
 
+A line that's empty, or only spaces and tabs, is skipped with no reply. If a caller closes its
+sending side partway through any other line, that line gets `ERR unfinished-line`, after the earlier
+replies. It isn't obeyed, since it may have been cut short.
+
 ## Stopping the machine
 When a `STOP` ends a caller's order, every `SOUND`, `CROSS` and `RESUME` that's waiting behind it on
 that connection gets `ERR stopped` in its turn, and does nothing. An order is waiting if its whole

@@ -10,6 +10,7 @@ import ./total { GaugingNumber, Total }
 import ./units { Level, Position, Seconds, decimal, parse_decimal }
 
 pub type Command =
+  | blank  // a line that's skipped, with no reply
   | status
   | truth
   | river(level: Level, duration: Seconds)
@@ -38,7 +39,10 @@ table Verb | usage: Str {
 
 pub type ParseError = unknown_command | bad_argument(usage: Text)
 
+pub fn is_blank(line: [u8]) -> Bool { line.all(byte => byte is ' ' | '\t') }
+
 pub fn parse(line: [u8]) -> Command fails ParseError {
+  if is_blank(line) { return :blank }
   text = line.utf8() else fail ParseError.unknown_command
   words = text.words().list()
   verb = Verb.from_name((words.first() else "").lower_ascii()) else fail ParseError.unknown_command
@@ -107,6 +111,8 @@ pub fn parse_error_reply(error: ParseError) -> Text {
   }
 }
 
+pub const idle_reply = "ERR idle\n"
+pub const unfinished_line_reply = "ERR unfinished-line\n"
 pub const shutdown_reply = "ERR shutdown\n"
 pub const stopped_reply = "ERR stopped\n"
 pub const no_gauging_reply = "ERR no-gauging\n"

@@ -56,7 +56,8 @@ test "a command with bad arguments is refused" {
 }
 
 test "other lines aren't commands" {
-  expect parse(each("", " ", "HELO there")) fails :unknown_command
+  expect parse(each("", " ")) == :blank
+  expect parse(each("\r", "HELO there")) fails :unknown_command
   expect parse([0xff]) fails :unknown_command
 }
 

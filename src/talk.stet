@@ -15,7 +15,7 @@ const max_line_size = 256
 const max_silence = 60s
 
 pub const options: listener.Options = listener.Options {
-  idle_timeout: 1s,         // how often next_line looks at the machine
+  idle_timeout: 1s,         // how often read_input looks at the machine
   evict_when_full: :never,  // a caller that hasn't spoken may be holding its place for a STOP
   shutdown_timeout: 4s,
   files_per_connection: 0,
@@ -44,7 +44,12 @@ pub fn handle_connection(edit connection: listener.Connection) {
 
   var backlog = Backlog()
   loop {
-    line = next_line(edit connection) else return connection.send("ERR idle\n")
+    line = match read_input(edit connection) {
+      :line(bytes) => bytes
+      :unfinished_line => return connection.send(protocol.unfinished_line_reply)
+      :silence => return connection.send(protocol.idle_reply)
+    }
+
     backlog.advance()
     command = protocol.parse(line) catch error {
       connection.send(protocol.parse_error_reply(error))
@@ -58,18 +63,31 @@ pub fn handle_connection(edit connection: listener.Connection) {
   }
 }
 
-// Returns none once the caller has been silent, and the machine idle, for all of `max_silence`.
-fn next_line(edit connection: listener.Connection) -> List<u8>? {
+type Input = line(List<u8>) | unfinished_line | silence
+
+// Gives up once the caller has been silent, and the machine idle, for all of `max_silence`.
+fn read_input(edit connection: listener.Connection) -> Input {
   var seen = activity(connection), since = Clock.monotonic()
   connection.mark_idle()
   loop {
-    { return connection.read_line(max_line_size) } catch :idle {}
+    {
+      return :line(connection.read_line(max_line_size))
+    } catch reason {
+      if reason is :closed and has_unfinished_line(edit connection) { return :unfinished_line }
+      if reason is not :idle { fail reason }
+    }
 
     now = activity(connection)
     if now.is_busy or now != seen { since = Clock.monotonic() }
-    if Clock.monotonic() - since >= max_silence { return none }
+    if Clock.monotonic() - since >= max_silence { return :silence }
     seen = now
   }
+}
+
+fn has_unfinished_line(edit connection: listener.Connection) -> Bool {
+  // This fails if nothing is left, or if the listener cut the caller off for speaking HTTP or TLS.
+  rest = connection.read_some(max_line_size + 1)
+  not protocol.is_blank(rest.strip_suffix("\r") else rest)
 }
 
 // This changes with each part of a line, and with each order, however brief.
@@ -82,6 +100,7 @@ fn activity(connection: listener.Connection) -> Activity {
 
 fn run_command(edit connection: listener.Connection, edit backlog: Backlog, command: Command) {
   match command {
+    :blank => {}
     :status => connection.send(shared_state.read(Shared, protocol.status_reply))
     :truth => {
       river = shared_state.read(Shared, state => state.cableway.river)
