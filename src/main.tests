@@ -854,14 +854,44 @@ test "a new CROSS discards the stopped one" with scenarios {
   })
 }
 
-test "a crossing whose caller hangs up isn't kept, whether it's new or resumed" with scenarios {
-  order = each("CROSS\n", "RESUME\n")
+fn wait_until_idle() {
+  scenarios.wait_for(10s, () => send("b", "STATUS\n").contains(" machine=idle "))
+}
+
+test "a resumed crossing outlasts its caller's hang-up, and one during a sounding" with scenarios {
   with_server(() => {
-    _ = stop_after("CROSS", 1)
-    expect send("a", order) == ""
+    ordered = whole(send("b", "STATUS\n"), "time")
+    _ = stop_after("CROSS first=6 share=100", 2)
+    expect send("a", "RESUME\n") == ""
     close("a")
-    wait(10s)
-    expect send("b", "RESUME\nGAUGINGS\n") == "ERR nothing-stopped\nOK gaugings=0 used=0\n"
+    wait_until_idle()
+    expect send("b", "GAUGINGS\n") == "OK gaugings=0 used=0\n"
+
+    expect send("c", "SOUND 27.5\n") == ""
+    close("c")
+    wait_until_idle()
+
+    // The hang-up was noticed a sounding or two late.
+    reply = ask("b", "RESUME\n")
+    expect sounded_at(reply) == [35.0, 45.0, 55.0] or sounded_at(reply) == [45.0, 55.0]
+    expect column(reply, "STRIP", "flow") == [15.763, 31.258, 27.223, 99.634, 40.969, 14.839]
+    expect last_line(reply).starts_with("OK flow=229.686 strips=6 number=1 ")
+    expect ordered <= whole(reply, "start") <= ordered + 15
+    expect reply.ends_with(" verdict=good\n")
+    expect ask("b", "RESUME\n") == "ERR nothing-stopped\n"
+  })
+}
+
+test "a new crossing whose caller hangs up is kept, and watches the river" with scenarios {
+  with_server(() => {
+    _ = ask_for_lines("a", "CROSS first=6 share=100\n", 1)
+    close("a")
+    wait_until_idle()
+    expect send("b", "RIVER 6 0\nRIVER 5 0\nGAUGINGS\n") == "OK\nOK\nOK gaugings=0 used=0\n"
+
+    total = last_line(ask("b", "RESUME\n"))
+    expect total.starts_with("OK flow=229.686 strips=6 number=1 ")
+    expect total.ends_with(" rise=1.000 fall=1.000 verdict=doubtful doubts=rise,fall")
   })
 }
 
