@@ -93,10 +93,16 @@ pub type State {
     }
   }
 
-  // Only a STOP keeps a crossing, and only an order takes it away. Meanwhile it just watches.
-  claim every pub method except [place, stop] {
+  // However a crossing ends, it's kept unless it has entered the book. Only an order takes it away,
+  // and meanwhile it just watches.
+  claim every pub method except [place] {
     if old @kept is some(before) {
       @kept is some(after) and waits_on(before, after, @cableway.river.level)
+    } else if old @job is some(job)
+        and job.work is :crossing(crossing)
+        and @job is none
+        and @book.last_number == old @book.last_number {
+      @kept is some(kept) and keeps_whole(kept, job.start, crossing)
     } else {
       @kept is none
     }
@@ -174,6 +180,14 @@ spec fn carries_on(before: Job, after: Job, level: Level) -> Bool {
     :sounding(was) => after.work is :sounding(now) and now.position == was.position
     :crossing(was) => after.work is :crossing(now) and is_same_crossing(was, now, level)
   }
+}
+
+// It has lost only the sounding that was under way.
+spec fn keeps_whole(kept: Kept, start: Int, crossing: Crossing) -> Bool {
+  kept.start == start
+    and kept.crossing.plan == crossing.plan
+    and identical(kept.crossing.watch, crossing.watch)
+    and kept.crossing.soundings == crossing.soundings
 }
 
 spec fn waits_on(before: Kept, after: Kept, level: Level) -> Bool {
@@ -298,11 +312,7 @@ pub fn State.stop(edit self, edit tx: Tx) {
 
   // A crossing loses only the sounding that's under way, and any other STOP leaves what's kept.
   claim if old @job is some(job) and job.work is :crossing(crossing) {
-    @kept is some(kept)
-      and kept.start == job.start
-      and kept.crossing.plan == crossing.plan
-      and identical(kept.crossing.watch, crossing.watch)
-      and kept.crossing.soundings == crossing.soundings
+    @kept is some(kept) and keeps_whole(kept, job.start, crossing)
   } else {
     identical(@kept, old @kept)
   }
