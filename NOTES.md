@@ -24,8 +24,8 @@
     else does.
 12. `GAUGINGS`, `ACCEPT`, `REJECT`, `RATING` and `FLOW` never disturb the machine or the river, and
     each reply shows the book at one moment.
-13. A crossing never loses or repeats a finished sounding, however often it's stopped, and takes no
-    more in all than its `CROSS` allowed.
+13. A crossing never loses or repeats a finished sounding, however often it's stopped or its link
+    drops, and takes no more in all than its `CROSS` allowed.
 14. A resumed crossing enters the book just once, and only when it finishes.
 15. No order that was waiting behind a stopped one moves the machine or discards its crossing.
 
@@ -53,9 +53,9 @@
 - A sounding is finished once it has a `SOUNDING` line, which goes to whoever had the crossing then.
   It isn't sent again, even if that caller never read it.
 - A stopped crossing is kept with no time limit, but not through a restart.
-- A caller that only closes its sending side still gets its replies. One that hangs up loses its
-  order, and if that's a `RESUME`, the whole crossing. A hang-up may not be noticed until a sounding
-  or two later, and a `STOP` that comes before then still keeps the crossing.
+- A caller that only closes its sending side still gets its replies. A hang-up may not be noticed
+  until a sounding or two later. Until then that caller's orders go on, so a crossing may finish,
+  and an order that was waiting may start.
 - A `STOP` that finds the machine idle does nothing, even if a caller's next order is about to start.
 - Any byte breaks a caller's silence, even one of a blank or unfinished line.
 - A blank line of over 256 bytes is too long. One that's cut off between its CR and its LF is still

@@ -90,9 +90,9 @@ while the machine is idle. It gets `ERR idle` and is closed once it has been sil
 idle, for an unbroken real minute, or up to five seconds later.
 
 ## Resuming a crossing
-A crossing that `STOP` ends is kept until it's resumed, or the machine takes a new `CROSS`. Single
-soundings may be taken or stopped meanwhile, and are no part of it. A crossing that ends because its
-caller hung up isn't kept, even if it had been resumed.
+A crossing, new or resumed, is stopped by a `STOP`, or once the server notices that its caller has
+hung up. Either way it's kept until it's resumed, or the machine takes a new `CROSS`. Single
+soundings may be ordered meanwhile. However they end, they leave it alone and are no part of it.
 
 `RESUME` is an order like the others. Any caller may send it, and gets the reply. The crossing goes
 on with the options of its `CROSS`. Its finished soundings stand, and one that was cut short is
@@ -156,8 +156,9 @@ Of the gauging that a crossing hands over, however often it was stopped:
   on the edge of, a strip that was over the caller's limit at the time.
 
 Of a stopped crossing:
-- A `STOP` keeps the crossing that it ends, with its options, its start and its finished soundings,
-  and no reading of one that was cut short. A crossing that ends in any other way isn't kept.
+- A crossing that ends without entering the book is kept, whether a `STOP` ended it or its
+  connection gave it up. It has its options, its start and its finished soundings, and no reading
+  of one that was cut short.
 - It stays until the machine takes a `CROSS` or a `RESUME`. Meanwhile it only notes the river's
   level, whatever else callers do.
 - `RESUME` is refused just when the machine is busy, nothing is kept or the server is stopping.

@@ -292,7 +292,7 @@ pub fn State.place(edit self, order: Order) -> OrderId fails Refusal {
   @last_order
 }
 
-// Forgets an order, and gives it up if it's unfinished. It's safe to repeat.
+// Forgets an order, and stops it if it's unfinished. It's safe to repeat.
 pub fn State.withdraw(edit self, order: OrderId) {
   // A caller that leaves doesn't end someone else's order.
   claim if old @job is some(job) and job.order != order { identical(@job, old @job) }
@@ -301,7 +301,7 @@ pub fn State.withdraw(edit self, order: OrderId) {
   // Nothing is left of its own.
   claim not @news.has(order)
 
-  if @job?.order == order { @job = none }
+  if @job?.order == order { @interrupt_job() }
   @news.remove(order)
 }
 
@@ -317,8 +317,13 @@ pub fn State.stop(edit self, edit tx: Tx) {
     identical(@kept, old @kept)
   }
 
-  var job = copy @job else return
-  @finish(edit tx, :stopped)
+  @tell(edit tx, :stopped)
+  @interrupt_job()
+}
+
+// Frees the machine before its job is done, and keeps the job if it's a crossing.
+fn State.interrupt_job(edit self) {
+  var job = @job.take() else return
   if edit job.work is :crossing(crossing) {
     crossing.interrupt()
     @kept = Kept { start: job.start, crossing }

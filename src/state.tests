@@ -22,7 +22,7 @@ test "a withdrawn order leaves nothing behind, and the meter comes out of the wa
   expect state.cableway.readings().speed is none
 }
 
-test "a finished crossing is kept though its total is never read, and a withdrawn one isn't" {
+test "a finished crossing is booked though its total is never read, and a withdrawn one isn't" {
   var state = idle(), tx = Tx.for_test()
   plan = Plan { first: 2, extra: 0 }
   unfinished = state.place(:cross(plan))
@@ -50,15 +50,15 @@ test "a stopped caller that's withdrawn late takes nothing from the caller that 
   expect state.is_busy() and not state.has_news(resumed)
 }
 
-// Gives an order this many seconds before a STOP, and returns its news.
-fn State.work_for(edit self, order: Order, seconds: Int) -> List<News> {
+// Gives an order this many seconds before a STOP or a hang-up, and returns its news.
+fn State.work_for(edit self, order: Order, seconds: Int, hangs_up: Bool = false) -> List<News> {
   var tx = Tx.for_test()
   id = @place(order)
   for _ in 0..seconds {
     if @is_busy() { @tick(edit tx) }
   }
 
-  @stop(edit tx)
+  if not hangs_up { @stop(edit tx) }
   news = @take_news(id)
   @withdraw(id)
   news
@@ -71,13 +71,14 @@ fn soundings_in(news: [News]) -> List<Sounding> {
 const long_enough = 2_000
 
 test "a crossing gives the same soundings and flow, whichever second it's stopped in" {
+  hangs_up = each(false, true)
   order = Order.cross(Plan { first: 1, extra: 1 })
   var unstopped = idle()
   expected = unstopped.work_for(order, long_enough)
 
   for seconds in 0..unstopped.time {
     var state = idle()
-    news = state.work_for(order, seconds) + state.work_for(:resume, long_enough)
+    news = state.work_for(order, seconds, hangs_up) + state.work_for(:resume, long_enough)
     expect soundings_in(news) == soundings_in(expected)
     expect state.book.entries is [entry]
       and entry.total.flow == unstopped.book.entries[0].total.flow
@@ -88,10 +89,10 @@ type FewSoundings = Int where 1 <= it <= 4
 type Stint = Int where 0 <= it <= 300
 type Place = Int where 0 <= it <= 60_000
 
-// The crossing runs until it's stopped, and then a single sounding does.
-data Pause { crossing_for: Stint, sounding_for: Stint, sounding_at: Place }
+// The crossing runs until it's stopped or its caller hangs up, and then a single sounding does.
+data Pause { crossing_for: Stint, sounding_for: Stint, sounding_at: Place, hangs_up: Bool }
 
-test "stops and single soundings change nothing of a crossing but its end" (
+test "stops, hang-ups and single soundings change nothing of a crossing but its end" (
   first: FewSoundings,
   extra: FewSoundings,
   pauses: List<Pause>,
@@ -101,10 +102,10 @@ test "stops and single soundings change nothing of a crossing but its end" (
   expected = unstopped.work_for(order, long_enough)
 
   for pause in pauses {
-    news.append(state.work_for(order, pause.crossing_for))
-    if news.last() is not some(:stopped) { break }
+    news.append(state.work_for(order, pause.crossing_for, pause.hangs_up))
+    if news.last() is some(:gauged(_, _)) { break }
 
-    _ = state.work_for(:sound(pause.sounding_at), pause.sounding_for)
+    _ = state.work_for(:sound(pause.sounding_at), pause.sounding_for, pause.hangs_up)
     expect state.book.entries.is_empty()
     order = :resume
   }
