@@ -511,7 +511,8 @@ test "gaugings at one level make one point" with scenarios {
       "POINT level=5.000 flow=300.357 gaugings=2 doubtful=0",
       "OK points=2",
     ]
-    expect send("b", "FLOW 4.5\n") == "OK level=4.500 flow=199.813 verdict=good\n"
+    expect send("b", "FLOW 4.5\n")
+      == "OK level=4.500 flow=199.813 verdict=doubtful doubts=scatter\n"
   })
 }
 
@@ -527,7 +528,8 @@ test "too high a flow joins those above it, but only while it's used" with scena
       "POINT level=6.000 flow=368.432 gaugings=1 doubtful=0",
       "OK points=3",
     ]
-    expect send("b", "FLOW 5.5\n") == "OK level=5.500 flow=327.534 verdict=good\n"
+    expect send("b", "FLOW 5.5\n")
+      == "OK level=5.500 flow=327.534 verdict=doubtful doubts=scatter\n"
 
     expect send("b", "REJECT 2\n") == "OK\n"
     expect ask("b", "RATING\n").lines() == [
@@ -572,6 +574,42 @@ test "a flow that rests on an accepted doubtful gauging is doubtful" with scenar
     expect send("b", "REJECT 1\n") == "OK\n"
     expect send("b", "FLOW 5\n")
       == "OK level=5.000 flow=216.198 verdict=doubtful doubts=gauging,gap\n"
+  })
+}
+
+test "one rough gauging makes the flows that it bends doubtful, until it's rejected"
+    with scenarios {
+  with_server(() => {
+    for level in ["5", "5.5", "6", "6.5", "7"] {
+      expect send("a", "RIVER {level} 0\n") == "OK\n"
+      expect ask("a", "CROSS\n").ends_with(" verdict=good\n")
+    }
+
+    gauge_at("5.4", soundings: 1)
+    expect ask("b", "RATING\n").lines()[1] == "POINT level=5.633 flow=375.391 gaugings=3 doubtful=0"
+    expect send("b", "FLOW 5.5\n").ends_with(" flow=344.357 verdict=doubtful doubts=scatter\n")
+    expect send("b", "FLOW 6\n").ends_with(" flow=411.390 verdict=doubtful doubts=scatter\n")
+    for level in ["5", "6.5", "6.75"] {
+      expect send("b", "FLOW {level}\n").ends_with(" verdict=good\n")
+    }
+
+    expect send("b", "REJECT 6\nFLOW 5.5\n") == "OK\nOK level=5.500 flow=296.980 verdict=good\n"
+  })
+}
+
+test "scatter starts past 5%, and a flow's doubts come in the order gauging, gap, scatter"
+    with scenarios {
+  with_server(() => {
+    for soundings in [2, 4, 4, 4] { gauge_at("5", soundings) }
+    expect send("b", "FLOW 5\n").ends_with(" flow=227.587 verdict=good\n")
+    gauge_at("5", soundings: 4)
+    expect send("b", "FLOW 5\n").ends_with(" flow=228.314 verdict=doubtful doubts=scatter\n")
+
+    expect send("a", "RIVER 8 0\n") == "OK\n"
+    expect last_line(ask("a", "CROSS first=2 extra=0\n")).starts_with("OK flow=761.105 ")
+    expect send("b", "ACCEPT 6\nFLOW 7\n")
+      .ends_with(" flow=583.508 verdict=doubtful doubts=gauging,gap,scatter\n")
+    expect send("b", "FLOW 8\n").ends_with(" flow=761.105 verdict=doubtful doubts=gauging\n")
   })
 }
 
