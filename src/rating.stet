@@ -88,6 +88,10 @@ spec fn is_average(point: Point, totals: [Total]) -> Bool {
     and point.doubtful == totals.count(total => not total.doubts.is_empty())
 }
 
+spec fn all_agree(totals: [Total], flow: Int) -> Bool {
+  every total in totals { 95 * flow <= 100 * total.flow <= 105 * flow }
+}
+
 pub fn Rating.new(book: Book) -> Rating {
   // It rests on all the used gaugings, and no others.
   claim is_permutation(
@@ -178,6 +182,13 @@ pub fn Rating.flow_at(self, level: Level) -> RatedFlow? {
     }
   }
 
+  // A flow is never called good if a gauging behind it is over 5% from its point.
+  claim every i, group in @groups {
+    if result is some(rated) and rated.doubts.is_empty() and bears_on(@points, i, level) {
+      all_agree(@totals[group.from..group.to], @points[i].flow)
+    }
+  }
+
   // At a point's own level, these are both that point.
   below = try @points.last_where(point => point.level <= level)
   above = try @points.first_where(point => point.level >= level)
@@ -186,6 +197,11 @@ pub fn Rating.flow_at(self, level: Level) -> RatedFlow? {
   if below.doubtful > 0 or above.doubtful > 0 { doubts.push(:gauging) }
   if above.level - below.level > widest_gap { doubts.push(:gap) }
   RatedFlow { flow: interpolate(below, above, level), doubts }
+}
+
+// No other point is at this level, or between it and point i.
+spec fn bears_on(points: [Point], i: Int, level: Int) -> Bool {
+  (i == 0 or points[i - 1].level < level) and (i == points.size - 1 or level < points[i + 1].level)
 }
 
 spec fn rests_on(rated: RatedFlow, below: Point, above: Point) -> Bool {
