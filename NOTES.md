@@ -18,7 +18,7 @@
    The book of finished crossings is shared by all callers.
 8. The rating never gives less flow at a higher level.
 9. The rating rests on all the used gaugings and no others, and a flow that rests on a doubtful
-   gauging is never called good.
+   gauging or a scattered point is never called good.
 10. A gauging in the book says just what its total said. Accepting it doesn't change its verdict.
 11. Every crossing that finishes enters the book, under a number that's never reused, and nothing
     else does.

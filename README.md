@@ -121,8 +121,10 @@ At a point's level, `FLOW` gives that point's flow, and rests on it alone. Betwe
 points, the flow is on the straight line between them as `RATING` shows them, and rests on both.
 Below the lowest point, above the highest, or with no points, the answer is `ERR unrated`.
 
-A flow's verdict is `good`, or `doubtful doubts=…` in the order `gauging,gap`. `gauging` means that
-a point it rests on holds a doubtful gauging, and `gap` that it rests on two points over 1 m apart.
+A flow's verdict is `good`, or `doubtful doubts=…` in the order `gauging,gap,scatter`. `gauging`
+means that a point it rests on holds a doubtful gauging, `gap` that it rests on two points over 1 m
+apart, and `scatter` that a point it rests on is scattered. A point is scattered if the flow of any
+of its gaugings differs from the point's flow, as `RATING` shows it, by over 5% of the point's flow.
 
 Mean levels, points and these flows are rounded to the nearest thousandth, with halves going up.
 
@@ -133,8 +135,8 @@ Mean levels, points and these flows are rounded to the nearest thousandth, with 
 - A single sounding has no verdict. Its `depth` and `level` are from when the weight touched the
   bed, and its `speed` is from afterward, even if the river has moved in between.
 - The banks are upright and the bed never dries, so the river has the same width at every level.
-- A rated flow's verdict doesn't say how well its gaugings agree. One that's good but far out is
-  averaged with its neighbors until it's rejected.
+- `scatter` only compares the gaugings in one point, so a rough gauging that makes a point alone
+  isn't noticed. One that is noticed is still averaged with the others until it's rejected.
 - If over 64 KB is waiting behind a stopped order, the server can't tell where it ends. So every
   later order on that connection gets `ERR stopped`, and its caller has to connect again.
 - Closing the sending side cancels nothing. A `STOP` ends whichever order is under way when its turn
@@ -182,7 +184,9 @@ Of the rating that's made from a book:
   cut between two levels, its upper part averages no more than its lower.
 - Every level from the lowest point to the highest has a flow, and no other level does. That flow is
   the point's, or is on the line between its two points. It has the doubt `gauging` exactly when one
-  of them holds a doubtful gauging, and `gap` exactly when they're over 1 m apart.
+  of them holds a doubtful gauging, `gap` exactly when they're over 1 m apart, and `scatter` exactly
+  when one of them is scattered.
+- Every gauging behind a good flow is within 5% of its point's flow.
 - A higher level never has less flow.
 
 Of each sounding, going by the readings that it's given:

@@ -8,13 +8,16 @@ import ./units { Level, TotalFlow, is_rounded, rounded }
 // A flow is doubtful if it's read between points that are further apart than this.
 const widest_gap = 1_000
 
+// A point is scattered if a gauging's flow is further from its own than this percentage of it.
+const widest_scatter = 5
+
 // The used gaugings in `from..to`, once they're in order of level, and the sum of their flows.
 data Group { from: Int, to: Int, flow: Int }
   where 0 <= from < to <= 1_000 and 0 <= flow <= (to - from) * 200_000_000_000
 
-pub data Point { level: Level, flow: TotalFlow, gaugings: Int, doubtful: Int }
+pub data Point { level: Level, flow: TotalFlow, gaugings: Int, doubtful: Int, is_scattered: Bool }
 
-pub type Doubt = gauging | gap
+pub type Doubt = gauging | gap | scatter
 
 // It's doubtful unless `doubts` is empty.
 pub data RatedFlow { flow: TotalFlow, doubts: List<Doubt> }
@@ -86,6 +89,7 @@ spec fn is_average(point: Point, totals: [Total]) -> Bool {
     and is_rounded(point.flow, totals.sum(total => total.flow), totals.size)
     and point.gaugings == totals.size
     and point.doubtful == totals.count(total => not total.doubts.is_empty())
+    and point.is_scattered == not all_agree(totals, point.flow)
 }
 
 spec fn all_agree(totals: [Total], flow: Int) -> Bool {
@@ -155,11 +159,13 @@ fn average(totals: [Total]) -> Point {
   require 0 < totals.size <= 1_000
   claim is_average(result, totals)
 
+  flow = rounded(totals.sum(total => total.flow), totals.size)
   Point {
     level: rounded(totals.sum(total => total.mean_level), totals.size),
-    flow: rounded(totals.sum(total => total.flow), totals.size),
+    flow,
     gaugings: totals.size,
     doubtful: totals.count(total => not total.doubts.is_empty()),
+    is_scattered: totals.any(total => (total.flow - flow).abs() * 100 > flow * widest_scatter),
   }
 }
 
@@ -196,6 +202,7 @@ pub fn Rating.flow_at(self, level: Level) -> RatedFlow? {
   var doubts = List<Doubt>()
   if below.doubtful > 0 or above.doubtful > 0 { doubts.push(:gauging) }
   if above.level - below.level > widest_gap { doubts.push(:gap) }
+  if below.is_scattered or above.is_scattered { doubts.push(:scatter) }
   RatedFlow { flow: interpolate(below, above, level), doubts }
 }
 
@@ -207,6 +214,7 @@ spec fn bears_on(points: [Point], i: Int, level: Int) -> Bool {
 spec fn rests_on(rated: RatedFlow, below: Point, above: Point) -> Bool {
   rated.doubts.has(:gauging) == (below.doubtful > 0 or above.doubtful > 0)
     and rated.doubts.has(:gap) == (above.level - below.level > 1_000)
+    and rated.doubts.has(:scatter) == (below.is_scattered or above.is_scattered)
 }
 
 spec fn is_on_line(flow: Int, level: Int, below: Point, above: Point) -> Bool {

@@ -47,12 +47,18 @@ fn slow_points(samples: [Sample]) -> List<Point> {
     at -= 1
   }
 
-  groups.map(group => Point {
+  groups.map(group => slow_point(group))
+}
+
+fn slow_point(group: [Sample]) -> Point {
+  flow = (2 * sum_of_flows(group) + group.size) / (2 * group.size)
+  Point {
     level: (2 * group.sum(sample => sample.level) + group.size) / (2 * group.size),
-    flow: (2 * sum_of_flows(group) + group.size) / (2 * group.size),
+    flow,
     gaugings: group.size,
     doubtful: group.count(sample => sample.is_doubtful),
-  })
+    is_scattered: group.any(sample => 20 * sample.flow < 19 * flow or 20 * sample.flow > 21 * flow),
+  }
 }
 
 test "the rating agrees with a slow model" (samples: List<Sample>) {
@@ -61,7 +67,8 @@ test "the rating agrees with a slow model" (samples: List<Sample>) {
 
 test "equal flows join, and flows that only round to the same don't" {
   tied = [total_at(5_000, 7), total_at(6_000, 7), total_at(6_000, 7)]
-  expect rating_of(tied).points == [Point { level: 5_667, flow: 7, gaugings: 3, doubtful: 0 }]
+  expect rating_of(tied).points
+    == [Point { level: 5_667, flow: 7, gaugings: 3, doubtful: 0, is_scattered: false }]
   expect rating_of(tied + [total_at(6_000, 8)]).points.map(point => point.flow) == [7, 7]
 }
 
@@ -85,7 +92,9 @@ test "a higher level never has less flow" (samples: List<Sample>) {
 test "the flow at a used doubtful gauging's level is never good" (samples: List<Sample>) {
   rating = Rating(book_of(samples))
   for sample in samples.filter(sample => sample.is_used and sample.is_doubtful) {
-    if rating.flow_at(sample.level) is some(rated) { expect rated.doubts == [:gauging] }
+    if rating.flow_at(sample.level) is some(rated) {
+      expect rated.doubts is [:gauging] | [:gauging, :scatter]
+    }
   }
 }
 
@@ -101,4 +110,20 @@ test "a gap is doubtful only once it's over 1 m" {
   expect rating.flow_at(5_999) == RatedFlow { flow: 1_999, doubts: [] }
   expect rating.flow_at(6_000) == RatedFlow { flow: 2_000, doubts: [] }
   expect rating.flow_at(6_001) == RatedFlow { flow: 2_001, doubts: [:gap] }
+}
+
+test "a point is scattered only once a gauging is over 5% from its rounded flow" {
+  // Each average rounds to 1,000.
+  (low, high, is_scattered) =
+    each((950, 1_050, false), (950, 1_049, false), (949, 1_050, true), (950, 1_051, true))
+  rated =
+    rating_of([total_at(5_000, low), total_at(5_000, 1_000), total_at(5_000, high)]).flow_at(5_000)
+  expect rated == RatedFlow { flow: 1_000, doubts: if is_scattered { [:scatter] } else { [] } }
+}
+
+test "a scattered point casts doubt on both sides, but not on its neighbors themselves" {
+  rating =
+    rating_of([total_at(5_000, 1), total_at(5_500, 2), total_at(5_500, 4), total_at(6_000, 5)])
+  expect rating.flow_at(each(5_001, 5_500, 5_999))?.doubts == [:scatter]
+  expect rating.flow_at(each(5_000, 6_000))?.doubts == []
 }
