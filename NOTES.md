@@ -56,7 +56,7 @@
 - A caller that only closes its sending side still gets its replies. A hang-up may not be noticed
   until a sounding or two later. Until then that caller's orders go on, so a crossing may finish,
   and an order that was waiting may start.
-- A `STOP` that finds the machine idle does nothing, even if a caller's next order is about to start.
+- A `STOP` that finds the machine idle does nothing, even if an order is about to start.
 - Any byte breaks a caller's silence, even one of a blank or unfinished line.
 - A blank line of over 256 bytes is too long. One that's cut off between its CR and its LF is still
   blank.

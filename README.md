@@ -178,7 +178,8 @@ Of the total and the book:
 
 Of the rating that's made from a book:
 - Each used gauging is in just one point, and no other gauging is in any. A point has the rounded
-  averages of its gaugings, and counts them and the doubtful ones.
+  averages of its gaugings, counts them and the doubtful ones, and is scattered just when one's flow
+  is over 5% from its own.
 - The groups are in order of level, and gaugings at one level are never parted. Each group's average
   flow is more than that of the group below. Levels join only where they must: however a group is
   cut between two levels, its upper part averages no more than its lower.
@@ -239,6 +240,9 @@ connection.
   true flow on the beds of seeds 1 to 20, though a few others are just outside that.
 - In a steady river, a resumed crossing measures just what an unstopped one would.
 - Orders finish, and each extra sounding goes to the right place in its strip.
+- The orders that were waiting behind a stopped one are refused, and later ones are taken.
+- A silent connection is closed only after its idle minute, blank lines are skipped, and an
+  unfinished line isn't obeyed.
 - `GAUGINGS`, `RATING` and `FLOW` go by the book and the level of that moment.
 - Doubts come in their order, the clock keeps its pace, hang-ups are noticed, a full server turns
   callers away, and a shutdown is prompt.

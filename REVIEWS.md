@@ -1,4 +1,5 @@
 # Reviews
+The owner has since settled all of the questions below. README.md says what holds now.
 
 ## 2027-01-08, at b54b786
 **No bug found.**
