@@ -132,11 +132,18 @@ Mean levels, points and these flows are rounded to the nearest thousandth, with 
 - `good` says that the order's limits were kept, and not that the flow is right. A share is of the
   flow that was measured, and a strip isn't split or doubted just for being wide. So too small a
   `first` can miss a whole channel.
+- In a fast flood, a flow is well off even at its `mean-level`. On the default river, a plain
+  `CROSS` is about 6% low during `RIVER 9 3600` from 5 m, and about 22% low during `RIVER 10 2000`
+  from 4 m.
 - A single sounding has no verdict. Its `depth` and `level` are from when the weight touched the
   bed, and its `speed` is from afterward, even if the river has moved in between.
 - The banks are upright and the bed never dries, so the river has the same width at every level.
 - `scatter` only compares the gaugings in one point, so a rough gauging that makes a point alone
   isn't noticed. One that is noticed is still averaged with the others until it's rejected.
+- A full book can drop its only flood gauging, even to make room for an unused one. The rating then
+  no longer reaches that level.
+- A full server closes no connection to make room, since it may be held ready for a `STOP`. So
+  silent connections can keep new callers out until the machine has been idle for a minute.
 - If over 64 KB is waiting behind a stopped order, the server can't tell where it ends. So every
   later order on that connection gets `ERR stopped`, and its caller has to connect again.
 - Closing the sending side cancels nothing. A `STOP` ends whichever order is under way when its turn
