@@ -5,12 +5,12 @@ import server/scenarios { checkpoint, close, send_sigterm, wait, write_bytes, wr
 import ./gauging { Limits }
 import ./units { Level }
 
-fn with_server(scenario: fn()) {
-  scenarios.run(main, settings: ["--listen", "127.0.0.1:8090"], scenario)
-}
-
-fn with_slow_server(scenario: fn()) {
-  scenarios.run(main, settings: ["--listen", "127.0.0.1:8090", "--pace", "1"], scenario)
+fn with_server(options: Str = "", scene: fn()) {
+  scenarios.run(
+    main,
+    settings: "--listen 127.0.0.1:{scenarios.port} {options}".words().list(),
+    scene,
+  )
 }
 
 // Sends text on the named connection, which stays open, and returns what arrives within a second.
@@ -111,10 +111,10 @@ fn expect_consistent_report(reply: Str, limits: Limits) {
 // Orders a crossing, and has another caller send the river to each level just after the first
 // SOUNDING line. Returns the crossing's whole reply.
 fn cross_through(order: Str, levels: [Str]) -> Text {
-  start = write_bytes_until("a", "{order}\n", 10m, so_far => so_far.bytes().contains("\n"))
+  start = ask_for_lines("a", "{order}\n", 1)
   commands = levels.map(level => "RIVER {level} 0\n").join("")
   expect send("b", commands) == "OK\n".repeat(levels.size)
-  start.bytes().utf8_lossy() + ask("a", "")
+  start + ask("a", "")
 }
 
 test "TRUTH gives the river's real flow" with scenarios {
@@ -147,7 +147,7 @@ test "a minute passes each second, and every caller sees the flood" with scenari
 }
 
 test "the slowest flood keeps its pace through an order and a STOP" with scenarios {
-  scenarios.run(main, settings: ["--listen", "127.0.0.1:8090", "--pace", "3600"], () => {
+  with_server("--pace 3600", () => {
     start = send("a", "RIVER 10 604800\nSTATUS\n")
     expect ask("a", "SOUND 1\n").starts_with("OK ")
     expect send("b", "STOP\n") == "OK\n"
@@ -161,7 +161,7 @@ test "the slowest flood keeps its pace through an order and a STOP" with scenari
 
 test "the clock keeps its pace, however slow or fast" with scenarios {
   pace = each(1, 77, 3_600)
-  scenarios.run(main, settings: ["--listen", "127.0.0.1:8090", "--pace", "{pace}"], () => {
+  with_server("--pace {pace}", () => {
     wait(10s)
     expect 10.0 <= number(send("a", "STATUS\n"), "time") / F64(pace) <= 10.2
   })
@@ -209,7 +209,7 @@ test "in a fast flood, only seconds with the meter near its setting count" with 
 }
 
 test "a caller that waits minutes for a sounding isn't dropped as idle" with scenarios {
-  with_slow_server(() => {
+  with_server("--pace 1", () => {
     expect ask("a", "SOUND 60\n").starts_with("OK position=60.000 ")
     expect number(send("a", "STATUS\n"), "time") > 120.0
   })
@@ -455,7 +455,7 @@ test "ACCEPT and REJECT change only whether a gauging is used, and may be repeat
 test "a full book makes room by dropping its oldest unused gauging, or else its oldest"
     with scenarios {
   set_time_limit(120s)
-  scenarios.run(main, settings: ["--listen", "127.0.0.1:8090", "--pace", "3600"], () => {
+  with_server("--pace 3600", () => {
     (good, doubtful) = ("CROSS first=1 share=100\n", "CROSS first=1 extra=0\n")
     for _ in 0..1_000 { _ = ask("a", good) }
     expect send("a", "REJECT 7\nREJECT 3\n") == "OK\nOK\n"
@@ -852,7 +852,7 @@ test "a sounding that was cut short keeps none of its readings" with scenarios {
 }
 
 test "a crossing that's stopped after its last sounding has only its report left" with scenarios {
-  with_slow_server(() => {
+  with_server("--pace 1", () => {
     soundings = stop_after("CROSS first=1 share=100", 1)
     expect ask("b", "GAUGINGS\n") == "OK gaugings=0 used=0\n"
 
@@ -1125,7 +1125,7 @@ fn expect_idle_after_a_minute(connection: Str, since: scenarios.Checkpoint) {
 }
 
 test "a connection that's held ready for a STOP stays open while the machine works" with scenarios {
-  with_slow_server(() => {
+  with_server("--pace 1", () => {
     expect send("b", "STATUS\n").starts_with("OK ")
     expect send("c", "") == ""
     expect send("a", "CROSS\n") == ""
@@ -1154,7 +1154,7 @@ type Activities = List<(UnderAMinute, Activity)> where it.size <= 3
 test "a connection is closed after just an unbroken minute of silence and an idle machine" (
   activities: Activities,
 ) with scenarios {
-  with_slow_server(() => {
+  with_server("--pace 1", () => {
     var since = checkpoint()
     _ = write_bytes("watched", "", 1ms)
     for i, (pause, activity) in activities {
@@ -1178,7 +1178,7 @@ test "a connection is closed after just an unbroken minute of silence and an idl
 // Sends text on a new connection, closes its sending side, and returns all that comes back.
 fn send_and_finish(text: Str) -> Text {
   scenarios.main_host().run_function(() => {
-    socket = net.connect("127.0.0.1", 8090)
+    socket = net.connect("127.0.0.1", scenarios.port)
     socket.add(text)
     Net.shutdown(socket)
 
