@@ -38,18 +38,23 @@ fn ask_for_lines(connection: Str, text: Str, lines: Int) -> Text {
   reply.bytes().utf8_lossy()
 }
 
-// Returns the number after the first `name=` in a reply.
-fn number(reply: Str, name: Str) -> F64 {
-  value = reply.words().filter_map(word => word.strip_prefix("{name}=")).first()
+// Returns what follows the first `name=` in a reply.
+fn field(reply: Str, name: Str) -> Text {
+  reply.words().filter_map(word => word.strip_prefix("{name}=")).first()
     else panic("no {name} in {reply}")
-  value.to_float() else panic("{name} isn't a number in {reply}")
 }
 
+type Thousandths = Decimal(3)
+
+// Reads a measurement exactly, so `depth=2.901` is 2_901.
 fn thousandths(reply: Str, name: Str) -> Int {
-  (number(reply, name) * 1000.0).round().to_int() else panic("{name} is finite")
+  (Thousandths.read(field(reply, name)) else panic("{name} isn't a number in {reply}")).units
 }
 
-fn whole(reply: Str, name: Str) -> Int { thousandths(reply, name) / 1_000 }
+// Reads a count or a time.
+fn whole(reply: Str, name: Str) -> Int {
+  field(reply, name).to_int() else panic("{name} isn't a whole number in {reply}")
+}
 
 fn last_line(reply: Str) -> Text { reply.lines().last() else panic("there's no reply") }
 
@@ -74,7 +79,7 @@ fn expect_consistent_report(reply: Str, limits: Limits) {
   strips = reply.lines().filter(line => line.starts_with("STRIP "))
   total = last_line(reply)
   flow = thousandths(total, "flow")
-  expect thousandths(total, "strips") == strips.size * 1_000
+  expect whole(total, "strips") == strips.size
   expect flow == strips.sum(strip => thousandths(strip, "flow"))
 
   var covered = 0
@@ -83,8 +88,9 @@ fn expect_consistent_report(reply: Str, limits: Limits) {
     expect covered < thousandths(strip, "position") <= thousandths(strip, "to")
     covered = thousandths(strip, "to")
 
-    area = (number(strip, "to") - number(strip, "from")) * number(strip, "depth")
-    expect (number(strip, "flow") - area * number(strip, "speed")).abs() <= 0.000_501
+    area = (thousandths(strip, "to") - thousandths(strip, "from")) * thousandths(strip, "depth")
+    exact_flow = area * thousandths(strip, "speed")
+    expect (thousandths(strip, "flow") * 1_000_000 - exact_flow).abs() <= 500_000
     expect thousandths(strip, "share") == (thousandths(strip, "flow") * 100_000).ceil_div(flow)
   }
 
@@ -137,11 +143,11 @@ test "a minute passes each second, and every caller sees the flood" with scenari
     expect send("a", "RIVER 8 600\n") == "OK\n"
     wait(5s)
     halfway = send("b", "STATUS\n")
-    expect 300.0 <= number(halfway, "time") <= 315.0
-    expect 6.5 <= number(halfway, "level") <= 6.6
+    expect 300 <= whole(halfway, "time") <= 315
+    expect 6_500 <= thousandths(halfway, "level") <= 6_600
 
     wait(5s)
-    expect number(send("b", "STATUS\n"), "level") == 8.0
+    expect thousandths(send("b", "STATUS\n"), "level") == 8_000
     expect send("a", "river 5 0\ntruth\n") == "OK\nOK level=5.000 flow=226.263\n"
   })
 }
@@ -154,7 +160,7 @@ test "the slowest flood keeps its pace through an order and a STOP" with scenari
     wait(5s)
 
     status = send("b", "STATUS\n")
-    seconds = (thousandths(status, "time") - thousandths(start, "time")) / 1_000
+    seconds = whole(status, "time") - whole(start, "time")
     expect thousandths(status, "level") == 5_000 + 5_000 * seconds / 604_800
   })
 }
@@ -163,7 +169,7 @@ test "the clock keeps its pace, however slow or fast" with scenarios {
   pace = each(1, 77, 3_600)
   with_server("--pace {pace}", () => {
     wait(10s)
-    expect 10.0 <= number(send("a", "STATUS\n"), "time") / F64(pace) <= 10.2
+    expect 10 * pace <= whole(send("a", "STATUS\n"), "time") <= 10 * pace + pace / 5
   })
 }
 
@@ -171,8 +177,8 @@ test "SOUND measures one place, anywhere from bank to bank" with scenarios {
   with_server(() => {
     expect ask("a", "SOUND 27.5\n")
       == "OK position=27.500 depth=2.901 speed=1.436 level=5.000 line=9.904 angle=1.600\n"
-    expect number(ask("a", "SOUND 60\n"), "position") == 60.0
-    expect number(ask("a", "SOUND 0\n"), "position") == 0.0
+    expect thousandths(ask("a", "SOUND 60\n"), "position") == 60_000
+    expect thousandths(ask("a", "SOUND 0\n"), "position") == 0
     expect ask("a", "SOUND 60.001\n") == "ERR bad-argument usage: SOUND 0..WIDTH\n"
   })
 }
@@ -204,14 +210,14 @@ test "0.749 m of water is timed at one setting, and 0.75 m at two" with scenario
 test "in a fast flood, only seconds with the meter near its setting count" with scenarios {
   with_server(() => {
     expect send("a", "RIVER 10 200\nSOUND 27.5\n") == "OK\n"
-    expect number(ask("a", ""), "speed") == 2.142
+    expect thousandths(ask("a", ""), "speed") == 2_142
   })
 }
 
 test "a caller that waits minutes for a sounding isn't dropped as idle" with scenarios {
   with_server("--pace 1", () => {
     expect ask("a", "SOUND 60\n").starts_with("OK position=60.000 ")
-    expect number(send("a", "STATUS\n"), "time") > 120.0
+    expect whole(send("a", "STATUS\n"), "time") > 120
   })
 }
 
@@ -219,7 +225,8 @@ test "commands that are sent together are answered in order" with scenarios {
   with_server(() => {
     _ = send("a", "SOUND 10\nSOUND 20\nSTATUS\n")
     wait(10s)
-    expect send("a", "").lines().map(line => number(line, "position")) == [10.0, 20.0, 20.0]
+    expect send("a", "").lines().map(line => thousandths(line, "position"))
+      == [10_000, 20_000, 20_000]
   })
 }
 
@@ -298,19 +305,20 @@ test "a total's start and end are the times of its first and last levels" with s
 test "the mean level weights each sounding's level by its strip's flow" with scenarios {
   with_server(() => {
     total = last_line(cross_through("CROSS first=2 share=100", ["6"]))
-    expect number(total, "flow") == 296.06 and number(total, "mean-level") == 5.683
+    expect thousandths(total, "flow") == 296_060 and thousandths(total, "mean-level") == 5_683
   })
 }
 
 test "a strip that's too large is doubtful, unless the machine may add soundings" with scenarios {
   with_server(() => {
     coarse = ask("a", "CROSS extra=0\n")
-    expect number(coarse, "strips") == 20.0
+    expect whole(coarse, "strips") == 20
     expect coarse.ends_with(" verdict=doubtful doubts=share\n")
 
     fine = ask("a", "CROSS\n")
-    expect number(fine, "strips") > 20.0 and fine.ends_with(" verdict=good\n")
-    expect fine.lines().all(line => not line.starts_with("STRIP") or number(line, "share") <= 10.0)
+    expect whole(fine, "strips") > 20 and fine.ends_with(" verdict=good\n")
+    expect fine.lines()
+      .all(line => not line.starts_with("STRIP") or thousandths(line, "share") <= 10_000)
   })
 }
 
@@ -713,10 +721,10 @@ test "STOP leaves the trolley where it is, with the meter still down" with scena
     expect send("a", "SOUND 20\n") == ""
     stopped = send("b", "STOP\nSTATUS\n")
     expect stopped.contains("machine=idle") and stopped.contains("meter=wet")
-    expect number(stopped, "position") == 20.0
+    expect thousandths(stopped, "position") == 20_000
 
     wait(1s)
-    expect number(send("b", "STATUS\n"), "position") == 20.0
+    expect thousandths(send("b", "STATUS\n"), "position") == 20_000
   })
 }
 
@@ -739,11 +747,11 @@ fn stop_after(order: Str, soundings: Int) -> Text {
 }
 
 // Returns one field from each of a reply's lines of this kind.
-fn column(reply: Str, kind: Str, name: Str) -> List<F64> {
-  reply.lines().filter(line => line.starts_with("{kind} ")).map(line => number(line, name))
+fn column(reply: Str, kind: Str, name: Str) -> List<Int> {
+  reply.lines().filter(line => line.starts_with("{kind} ")).map(line => thousandths(line, name))
 }
 
-fn sounded_at(reply: Str) -> List<F64> { column(reply, "SOUNDING", "position") }
+fn sounded_at(reply: Str) -> List<Int> { column(reply, "SOUNDING", "position") }
 
 test "RESUME is refused unless the machine is idle and a crossing was stopped" with scenarios {
   with_server(() => {
@@ -764,14 +772,14 @@ test "RESUME is refused unless the machine is idle and a crossing was stopped" w
 test "RESUME takes the soundings that are left, and only then is the crossing in the book"
     with scenarios {
   with_server(() => {
-    expect sounded_at(stop_after("CROSS first=4 share=100", 2)) == [7.5, 22.5]
+    expect sounded_at(stop_after("CROSS first=4 share=100", 2)) == [7_500, 22_500]
     status = send("b", "STATUS\n")
     expect status.contains(" machine=idle ")
     expect ask("b", "GAUGINGS\n") == "OK gaugings=0 used=0\n"
 
     reply = ask("a", "RESUME\n")
-    expect sounded_at(reply) == [37.5, 52.5]
-    expect column(reply, "STRIP", "flow") == [31.499, 27.908, 148.791, 23.025]
+    expect sounded_at(reply) == [37_500, 52_500]
+    expect column(reply, "STRIP", "flow") == [31_499, 27_908, 148_791, 23_025]
     expect last_line(reply).starts_with("OK flow=231.223 strips=4 number=1 ")
     expect reply.ends_with(" verdict=good\n")
     expect whole(reply, "start") < whole(status, "time") < whole(reply, "end")
@@ -784,12 +792,12 @@ test "RESUME takes the soundings that are left, and only then is the crossing in
 test "a crossing that's stopped twice adds no more soundings than its CROSS allowed"
     with scenarios {
   with_server(() => {
-    expect sounded_at(stop_after("CROSS first=2 extra=2 share=30", 1)) == [15.0]
-    expect sounded_at(stop_after("RESUME", 2)) == [45.0, 30.0]
+    expect sounded_at(stop_after("CROSS first=2 extra=2 share=30", 1)) == [15_000]
+    expect sounded_at(stop_after("RESUME", 2)) == [45_000, 30_000]
 
     reply = ask("a", "RESUME\n")
-    expect sounded_at(reply) == [22.5]
-    expect column(reply, "STRIP", "flow") == [58.608, 13.954, 72.006, 92.18]
+    expect sounded_at(reply) == [22_500]
+    expect column(reply, "STRIP", "flow") == [58_608, 13_954, 72_006, 92_180]
     expect last_line(reply).starts_with("OK flow=236.748 strips=4 number=1 ")
     expect reply.ends_with(" verdict=doubtful doubts=share\n")
   })
@@ -805,8 +813,8 @@ test "a stopped crossing outlasts its caller, an idle STOP, a refusal and a soun
     expect ask("b", "SOUND 27.5\n").contains(" depth=2.901 speed=1.436 ")
 
     reply = ask("b", "RESUME\n")
-    expect sounded_at(reply) == [45.0]
-    expect column(reply, "STRIP", "position") == [15.0, 45.0]
+    expect sounded_at(reply) == [45_000]
+    expect column(reply, "STRIP", "position") == [15_000, 45_000]
     expect last_line(reply).starts_with("OK flow=216.680 strips=2 number=1 ")
   })
 }
@@ -820,7 +828,7 @@ test "a stopped crossing outlasts orders that the machine refuses, and a stopped
     expect ask("a", "") == "ERR stopped\n"
 
     reply = ask("b", "resume\n")
-    expect sounded_at(reply) == [45.0]
+    expect sounded_at(reply) == [45_000]
     expect last_line(reply).starts_with("OK flow=216.680 strips=2 number=1 ")
   })
 }
@@ -878,7 +886,7 @@ test "only the latest stopped crossing is kept" with scenarios {
     _ = stop_after("CROSS first=4 share=100", 1)
     _ = stop_after("CROSS first=2 share=100", 1)
     reply = ask("a", "RESUME\n")
-    expect sounded_at(reply) == [45.0]
+    expect sounded_at(reply) == [45_000]
     expect last_line(reply).starts_with("OK flow=216.680 strips=2 number=1 ")
     expect ask("a", "RESUME\n") == "ERR nothing-stopped\n"
   })
@@ -911,8 +919,8 @@ test "a resumed crossing outlasts its caller's hang-up, and one during a soundin
 
     // The hang-up was noticed a sounding or two late.
     reply = ask("b", "RESUME\n")
-    expect sounded_at(reply) == [35.0, 45.0, 55.0] or sounded_at(reply) == [45.0, 55.0]
-    expect column(reply, "STRIP", "flow") == [15.763, 31.258, 27.223, 99.634, 40.969, 14.839]
+    expect sounded_at(reply) == [35_000, 45_000, 55_000] or sounded_at(reply) == [45_000, 55_000]
+    expect column(reply, "STRIP", "flow") == [15_763, 31_258, 27_223, 99_634, 40_969, 14_839]
     expect last_line(reply).starts_with("OK flow=229.686 strips=6 number=1 ")
     expect ordered <= whole(reply, "start") <= ordered + 15
     expect reply.ends_with(" verdict=good\n")
@@ -953,15 +961,15 @@ fn expect_standstill(status: Str) {
   wait(2s)
   later = send("b", "STATUS\n")
   expect later.contains(" machine=idle ")
-  expect number(later, "position") == number(status, "position")
+  expect thousandths(later, "position") == thousandths(status, "position")
 }
 
 test "a STOP also ends the orders that are waiting behind the one under way" with scenarios {
   rest = "CROSS first=2 share=100\nGAUGINGS\nSOUND 27.5\nRESUME 1\nRESUME\n"
   (together, later) = each((rest, ""), ("", rest))
   with_server(() => {
-    expect sounded_at(ask_for_lines("a", "CROSS first=4 share=100\n{together}", 1)) == [7.5]
-    expect sounded_at(ask_for_lines("a", later, 1)) == [22.5]
+    expect sounded_at(ask_for_lines("a", "CROSS first=4 share=100\n{together}", 1)) == [7_500]
+    expect sounded_at(ask_for_lines("a", later, 1)) == [22_500]
     expect_standstill(send("b", "STOP\nSTATUS\n"))
     expect send("a", "").lines() == [
       "ERR stopped",
@@ -973,7 +981,7 @@ test "a STOP also ends the orders that are waiting behind the one under way" wit
     ]
 
     reply = ask("a", "RESUME\n")
-    expect sounded_at(reply) == [37.5, 52.5]
+    expect sounded_at(reply) == [37_500, 52_500]
     expect last_line(reply).starts_with("OK flow=231.223 strips=4 number=1 ")
   })
 }
@@ -1065,7 +1073,7 @@ test "a STOP refuses just the orders whose whole lines have arrived" (
       expect replies[i].starts_with(if is_order { "ERR stopped" } else { command.reply_start })
     }
 
-    left: List<F64> = if under_way.starts_with("CROSS") { [15.0, 45.0] } else { [45.0] }
+    left: List<Int> = if under_way.starts_with("CROSS") { [15_000, 45_000] } else { [45_000] }
     expect sounded_at(ask("a", "RESUME\n"[cut..])) == left
   })
 }
@@ -1077,7 +1085,7 @@ test "a STOP holds however many orders are waiting" with scenarios {
     _ = ask_for_lines("a", "CROSS first=2 share=100\n{orders}", 1)
     expect_standstill(send("b", "STOP\nSTATUS\n"))
     expect send("a", "").count("ERR stopped\n") == 1 + size / 8
-    expect sounded_at(ask("b", "RESUME\n")) == [45.0]
+    expect sounded_at(ask("b", "RESUME\n")) == [45_000]
 
     // Past the limit in README.md, that connection's later orders are refused too.
     expect ask("a", "SOUND 1\n").starts_with(if size > 64 << 10 { "ERR stopped" } else { "OK " })
@@ -1237,7 +1245,7 @@ test "every line but a blank one gets one reply, and only a whole one is obeyed"
     expect send_and_finish(sent + unfinished) == expected
 
     is_flooded = lines.any(((line, _)) => line is :flood)
-    expect whole(send("a", "TRUTH\n"), "level") == if is_flooded { 6 } else { 5 }
+    expect thousandths(send("a", "TRUTH\n"), "level") == if is_flooded { 6_000 } else { 5_000 }
   })
 }
 

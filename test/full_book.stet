@@ -1,7 +1,7 @@
 // Fills the built server's book, and has a crowd of callers read it and its rating at once.
 import net
 import settings
-import ./harness { Thousandths, call, number, read_lines, with_server }
+import ./harness { Thousandths, call, read_lines, thousandths, with_server }
 
 fn read_a_full_book(port: net.Port) {
   var listing = List<Text>()
@@ -12,7 +12,7 @@ fn read_a_full_book(port: net.Port) {
   }
 
   // A depth may read 1 mm less, so two neighboring levels can have the same flow. Those join.
-  var flows = listing.map(line => number(line, "flow"))
+  var flows = listing.map(line => thousandths(line, "flow"))
   flows.dedup()
   listing.push("OK gaugings=1000 used=1000")
 
@@ -23,8 +23,11 @@ fn read_a_full_book(port: net.Port) {
     if lines[..1_001] != listing { panic("the book doesn't say what the totals said") }
 
     points = lines.filter(line => line.starts_with("POINT "))
-    if points.map(point => number(point, "flow")) != flows { panic("the rating has other flows") }
-    if number(lines[lines.size - 1], "flow") != flows.last() {
+    if points.map(point => thousandths(point, "flow")) != flows {
+      panic("the rating has other flows")
+    }
+
+    if thousandths(lines[lines.size - 1], "flow") != flows.last() {
       panic("the flow isn't the one that was gauged at this level")
     }
   }

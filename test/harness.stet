@@ -19,7 +19,7 @@ pub fn read_lines(socket: net.Conn) -> List<Text> {
   received.utf8_lossy().lines().map(line => "{line}")
 }
 
-pub fn number(line: Str, name: Str) -> Int {
+pub fn thousandths(line: Str, name: Str) -> Int {
   value = line.words().filter_map(word => word.strip_prefix("{name}=")).first()
     else panic("no {name} in {line}")
   (Thousandths.read(value) else panic("{name} isn't a number in {line}")).units

@@ -2,7 +2,7 @@
 // resume it each time.
 import net
 import settings
-import ./harness { call, number, read_lines, with_server }
+import ./harness { call, read_lines, thousandths, with_server }
 
 fn stop_at_first_news(port: net.Port, order: Str) -> Text {
   caller = call(port, order)
@@ -14,7 +14,7 @@ fn stop_at_first_news(port: net.Port, order: Str) -> Text {
 }
 
 fn positions(replies: Str, kind: Str) -> List<Int> {
-  replies.lines().filter(line => line.starts_with(kind)).map(line => number(line, "position"))
+  replies.lines().filter(line => line.starts_with(kind)).map(line => thousandths(line, "position"))
 }
 
 fn cross_with_stops(port: net.Port) {

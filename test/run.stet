@@ -4,10 +4,10 @@
 import net
 import settings
 import tasks
-import ./harness { call, number, read_lines, with_server }
+import ./harness { call, read_lines, thousandths, with_server }
 
 fn cross_in_a_crowd(port: net.Port) {
-  true_flow = number(read_lines(call(port, "RIVER 10 0\nTRUTH\n"))[1], "flow")
+  true_flow = thousandths(read_lines(call(port, "RIVER 10 0\nTRUTH\n"))[1], "flow")
   crossing = call(port, "CROSS first=500 extra=500 share=1\n")
   while not read_lines(call(port, "STATUS\n"))[0].contains("machine=busy") {}
 
@@ -21,14 +21,14 @@ fn cross_in_a_crowd(port: net.Port) {
   strips = lines.filter(line => line.starts_with("STRIP "))
   var covered = 0, flow = 0
   for strip in strips {
-    if number(strip, "from") != covered { panic("a gap or an overlap at {strip}") }
-    covered = number(strip, "to")
-    flow += number(strip, "flow")
+    if thousandths(strip, "from") != covered { panic("a gap or an overlap at {strip}") }
+    covered = thousandths(strip, "to")
+    flow += thousandths(strip, "flow")
   }
 
   total = lines.last() else panic("no reply")
   if strips.size < 500 or covered != 1_000_000 { panic("the strips don't span the river") }
-  if number(total, "flow") != flow { panic("the total isn't the sum of the strips") }
+  if thousandths(total, "flow") != flow { panic("the total isn't the sum of the strips") }
   if (flow - true_flow).abs() * 100 > true_flow { panic("the flow is more than 1% out") }
   if not total.ends_with(" verdict=good") { panic("a steady river was doubted") }
 }
