@@ -1016,10 +1016,12 @@ test "a shutdown answers the orders that are waiting behind it" with scenarios {
   })
 }
 
-table Waiting | line: Str    | reply_start: Str {
-  sound       | "SOUND 60"   | "ERR shutdown"
-  cross       | "CROSS"      | "ERR shutdown"
-  resume      | "RESUME"     | "ERR shutdown"
+// A command that may be waiting behind an order. If it's an order too, its reply depends on what
+// ended the first.
+table Waiting | line: Str    | reply_start: Str? {
+  sound       | "SOUND 60"   | none
+  cross       | "CROSS"      | none
+  resume      | "RESUME"     | none
   status      | "STATUS"     | "OK time="
   truth       | "TRUTH"      | "OK level="
   river       | "RIVER 9 60" | "OK"
@@ -1031,31 +1033,37 @@ table Waiting | line: Str    | reply_start: Str {
   mistake     | "SOUND"      | "ERR bad-argument"
 }
 
-type Backlog = List<Waiting> where it.size <= 30
+type FewWaiting = List<Waiting> where it.size <= 30
 
 fn lines_of(commands: [Waiting]) -> Text { commands.map(command => "{command.line}\n").join("") }
 
-test "a shutdown is prompt, and answers every command that has arrived" (backlog: Backlog)
+// Each command has one reply, in its turn. Orders get `order_reply`, and the rest their usual one.
+fn expect_replies(replies: Str, commands: [Waiting], order_reply: Str) {
+  expect replies.lines().size == commands.size
+  for i, reply in replies.lines() {
+    expect reply.starts_with(commands[i].reply_start else order_reply)
+  }
+}
+
+test "a shutdown is prompt, and answers every command that has arrived" (waiting: FewWaiting)
     with scenarios {
   with_server(() => {
-    commands = [Waiting.sound] + backlog
+    commands = [Waiting.sound] + waiting
     expect send("a", lines_of(commands)) == ""
     since = checkpoint()
     send_sigterm()
     expect since.exit_codes() == [0]
     expect checkpoint().at - since.at < 1000
 
-    replies = send("a", "")
-    expect replies.lines().size == commands.size
-    for i, reply in replies.lines() { expect reply.starts_with(commands[i].reply_start) }
+    expect_replies(send("a", ""), commands, order_reply: "ERR shutdown")
   })
 }
 
 type CutInResume = Int where 0 <= it <= 6
 
 test "a STOP refuses just the orders whose whole lines have arrived" (
-  together: Backlog,
-  later: Backlog,
+  together: FewWaiting,
+  later: FewWaiting,
   cut: CutInResume,
 ) with scenarios {
   under_way = each("SOUND 60", "CROSS first=2 share=100", "RESUME")
@@ -1066,12 +1074,7 @@ test "a STOP refuses just the orders whose whole lines have arrived" (
     expect_standstill(send("b", "STOP\nSTATUS\n"))
 
     commands = [Waiting.sound] + together + later
-    replies = send("a", "").lines()
-    expect replies.size == commands.size
-    for i, command in commands {
-      is_order = command is :sound | :cross | :resume
-      expect replies[i].starts_with(if is_order { "ERR stopped" } else { command.reply_start })
-    }
+    expect_replies(send("a", ""), commands, order_reply: "ERR stopped")
 
     left: List<Int> = if under_way.starts_with("CROSS") { [15_000, 45_000] } else { [45_000] }
     expect sounded_at(ask("a", "RESUME\n"[cut..])) == left
@@ -1148,32 +1151,32 @@ test "a connection that's held ready for a STOP stays open while the machine wor
 
 // What the caller that's watched sends, and then what the operator and the crew do. Each of these
 // starts its minute again.
-table Activity | watched: Str | operator: Str | crew: Str | duration: Duration {
-  command      | "TRUTH\n"    | ""            | ""        | 0s
-  part_of_line | " "          | ""            | ""        | 0s
-  brief_order  | ""           | "SOUND 60\n"  | "STOP\n"  | 10ms
-  long_order   | ""           | "SOUND 60\n"  | "STOP\n"  | 70s
-  whole_order  | ""           | "SOUND 0\n"   | ""        | 5m
+table Disturbance | watched: Str | operator: Str | crew: Str | duration: Duration {
+  command         | "TRUTH\n"    | ""            | ""        | 0s
+  part_of_line    | " "          | ""            | ""        | 0s
+  brief_order     | ""           | "SOUND 60\n"  | "STOP\n"  | 10ms
+  long_order      | ""           | "SOUND 60\n"  | "STOP\n"  | 70s
+  whole_order     | ""           | "SOUND 0\n"   | ""        | 5m
 }
 
 type UnderAMinute = Int where 0 <= it <= 59
-type Activities = List<(UnderAMinute, Activity)> where it.size <= 3
+type FewDisturbances = List<(UnderAMinute, Disturbance)> where it.size <= 3
 
 test "a connection is closed after just an unbroken minute of silence and an idle machine" (
-  activities: Activities,
+  disturbances: FewDisturbances,
 ) with scenarios {
   with_server("--pace 1", () => {
     var since = checkpoint()
     _ = write_bytes("watched", "", 1ms)
-    for i, (pause, activity) in activities {
+    for i, (pause, disturbance) in disturbances {
       wait(Duration.from_seconds(pause))
-      expect not write_bytes("watched", activity.watched, 100ms).is_closed()
+      expect not write_bytes("watched", disturbance.watched, 100ms).is_closed()
       since = checkpoint()
-      if activity.operator.is_empty() { continue }
+      if disturbance.operator.is_empty() { continue }
 
-      _ = write_bytes("operator-{i}", activity.operator, activity.duration)
+      _ = write_bytes("operator-{i}", disturbance.operator, disturbance.duration)
       since = checkpoint()
-      _ = write_bytes("crew-{i}", activity.crew, 1ms)
+      _ = write_bytes("crew-{i}", disturbance.crew, 1ms)
     }
 
     // Other callers don't keep it open unless the machine works.
