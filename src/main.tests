@@ -1,9 +1,16 @@
 // These tests run the real main on a simulated network and clock.
-import net
 import tasks
-import server/scenarios { checkpoint, close, send_sigterm, wait, write_bytes, write_bytes_until }
+import server/scenarios { checkpoint, close, send_sigterm, wait, write_bytes }
 import ./gauging { Limits }
 import ./units { Level }
+import ./scenes/callers {
+  ask, ask_for_lines, cross_through, gauge_at, send, send_and_finish, stop_after,
+}
+import ./scenes/replies {
+  column, expect_consistent_report, last_line, listed, measurements, sounded_at, thousandths, whole,
+  without_number_and_times,
+}
+import ./scenes/waiting { FewWaiting, Waiting, expect_replies, lines_of }
 
 fn with_server(options: Str = "", scene: fn()) {
   scenarios.run(
@@ -11,116 +18,6 @@ fn with_server(options: Str = "", scene: fn()) {
     settings: "--listen 127.0.0.1:{scenarios.port} {options}".words().list(),
     scene,
   )
-}
-
-// Sends text on the named connection, which stays open, and returns what arrives within a second.
-fn send(connection: Str, text: Str) -> Text {
-  write_bytes(connection, text, 1s).bytes().utf8_lossy()
-}
-
-// Like `send`, but reads on until a reply's last line, which starts with OK or ERR.
-fn ask(connection: Str, text: Str) -> Text {
-  reply = write_bytes_until(connection, text, 10m, so_far => {
-    received = so_far.bytes().utf8_lossy()
-    last = received.lines().last() else ""
-    received.ends_with("\n") and (last.starts_with("OK") or last.starts_with("ERR"))
-  })
-
-  reply.bytes().utf8_lossy()
-}
-
-// Like `send`, but reads on until there are this many lines.
-fn ask_for_lines(connection: Str, text: Str, lines: Int) -> Text {
-  reply = write_bytes_until(connection, text, 10m, so_far => {
-    so_far.bytes().utf8_lossy().count("\n") >= lines
-  })
-
-  reply.bytes().utf8_lossy()
-}
-
-// Returns what follows the first `name=` in a reply.
-fn field(reply: Str, name: Str) -> Text {
-  reply.words().filter_map(word => word.strip_prefix("{name}=")).first()
-    else panic("no {name} in {reply}")
-}
-
-type Thousandths = Decimal(3)
-
-// Reads a measurement exactly, so `depth=2.901` is 2_901.
-fn thousandths(reply: Str, name: Str) -> Int {
-  (Thousandths.read(field(reply, name)) else panic("{name} isn't a number in {reply}")).units
-}
-
-// Reads a count or a time.
-fn whole(reply: Str, name: Str) -> Int {
-  field(reply, name).to_int() else panic("{name} isn't a whole number in {reply}")
-}
-
-fn last_line(reply: Str) -> Text { reply.lines().last() else panic("there's no reply") }
-
-// The part of a total that tells it from another crossing of the same water.
-fn number_and_times(reply: Str) -> Text {
-  "number={whole(reply, "number")} start={whole(reply, "start")} end={whole(reply, "end")}"
-}
-
-fn without_number_and_times(reply: Str) -> Text { reply.replace(number_and_times(reply), "") }
-
-fn measurements(reply: Str, kind: Str) -> List<(Int, Int, Int)> {
-  reply.lines().filter(line => line.starts_with(kind)).map(line => {
-    (thousandths(line, "position"), thousandths(line, "depth"), thousandths(line, "speed"))
-  })
-}
-
-// Works a crossing of the 60 m river out again from the words that its caller was sent, as field
-// software would.
-fn expect_consistent_report(reply: Str, limits: Limits) {
-  expect measurements(reply, "STRIP ") == measurements(reply, "SOUNDING ").sorted()
-
-  strips = reply.lines().filter(line => line.starts_with("STRIP "))
-  total = last_line(reply)
-  flow = thousandths(total, "flow")
-  expect whole(total, "strips") == strips.size
-  expect flow == strips.sum(strip => thousandths(strip, "flow"))
-
-  var covered = 0
-  for strip in strips {
-    expect thousandths(strip, "from") == covered
-    expect covered < thousandths(strip, "position") <= thousandths(strip, "to")
-    covered = thousandths(strip, "to")
-
-    area = (thousandths(strip, "to") - thousandths(strip, "from")) * thousandths(strip, "depth")
-    exact_flow = area * thousandths(strip, "speed")
-    expect (thousandths(strip, "flow") * 1_000_000 - exact_flow).abs() <= 500_000
-    expect thousandths(strip, "share") == (thousandths(strip, "flow") * 100_000).ceil_div(flow)
-  }
-
-  expect covered == 60_000
-
-  soundings = reply.lines()
-    .filter(line => line.starts_with("SOUNDING "))
-    .sorted_by(line => thousandths(line, "position"))
-  var weighted = 0
-  for i, strip in strips {
-    weighted += thousandths(strip, "flow") * thousandths(soundings[i], "level")
-  }
-
-  expect thousandths(total, "mean-level") == (2 * weighted + flow) / (2 * flow)
-
-  var doubts = List<Text>()
-  if thousandths(total, "rise") > limits.rise { doubts.push("rise") }
-  if thousandths(total, "fall") > limits.fall { doubts.push("fall") }
-  if strips.any(strip => thousandths(strip, "share") > limits.share) { doubts.push("share") }
-  verdict = if doubts.is_empty() { "good" } else { "doubtful doubts={doubts.join(",")}" }
-  expect total.cut_text(" verdict=").1 == verdict
-}
-
-// Orders a crossing, and has another caller send the river to each level just after the first
-// SOUNDING line. Returns the crossing's whole reply.
-fn cross_through(order: Str, levels: [Str]) -> Text {
-  start = ask_for_lines("a", "{order}\n", 1)
-  commands = levels.map(level => "RIVER {level} 0\n").join("")
-  expect send("b", commands) == "OK\n".repeat(levels.size)
-  start + ask("a", "")
 }
 
 test "TRUTH gives the river's real flow" with scenarios {
@@ -430,11 +327,6 @@ test "the book's commands give their usage for a bad argument" with scenarios {
   })
 }
 
-// The line that GAUGINGS should have for the crossing that got this reply.
-fn listed(reply: Str, used: Str) -> Text {
-  "GAUGING used={used} {last_line(reply).trim_prefix("OK ")}"
-}
-
 test "GAUGINGS repeats every caller's totals, oldest first, even after they've left"
     with scenarios {
   with_server(() => {
@@ -480,11 +372,6 @@ test "a full book makes room by dropping its oldest unused gauging, or else its 
       expect listing[1_000..] == ["OK gaugings=1000 used={used}"]
     }
   })
-}
-
-fn gauge_at(level: Str, soundings: Int = 2) {
-  expect send("a", "RIVER {level} 0\n") == "OK\n"
-  expect ask("a", "CROSS first={soundings} share=100\n").ends_with(" verdict=good\n")
 }
 
 test "the rating is in order of level, and FLOW reads it even while the machine is busy"
@@ -737,21 +624,6 @@ test "a caller that hangs up during a crossing frees the machine" with scenarios
     expect status.contains("machine=idle") and status.contains("meter=dry")
   })
 }
-
-// A sends the order, and B stops it just after this many SOUNDING lines. Returns those lines.
-fn stop_after(order: Str, soundings: Int) -> Text {
-  start = ask_for_lines("a", "{order}\n", soundings)
-  expect ask("b", "STOP\n") == "OK\n"
-  expect ask("a", "") == "ERR stopped\n"
-  start
-}
-
-// Returns one field from each of a reply's lines of this kind.
-fn column(reply: Str, kind: Str, name: Str) -> List<Int> {
-  reply.lines().filter(line => line.starts_with("{kind} ")).map(line => thousandths(line, name))
-}
-
-fn sounded_at(reply: Str) -> List<Int> { column(reply, "SOUNDING", "position") }
 
 test "RESUME is refused unless the machine is idle and a crossing was stopped" with scenarios {
   with_server(() => {
@@ -1016,35 +888,6 @@ test "a shutdown answers the orders that are waiting behind it" with scenarios {
   })
 }
 
-// A command that may be waiting behind an order. If it's an order too, its reply depends on what
-// ended the first.
-table Waiting | line: Str    | reply_start: Str? {
-  sound       | "SOUND 60"   | none
-  cross       | "CROSS"      | none
-  resume      | "RESUME"     | none
-  status      | "STATUS"     | "OK time="
-  truth       | "TRUTH"      | "OK level="
-  river       | "RIVER 9 60" | "OK"
-  stop        | "STOP"       | "OK"
-  gaugings    | "GAUGINGS"   | "OK gaugings=0"
-  accept      | "ACCEPT 1"   | "ERR no-gauging"
-  rating      | "RATING"     | "OK points=0"
-  flow        | "FLOW"       | "ERR unrated"
-  mistake     | "SOUND"      | "ERR bad-argument"
-}
-
-type FewWaiting = List<Waiting> where it.size <= 30
-
-fn lines_of(commands: [Waiting]) -> Text { commands.map(command => "{command.line}\n").join("") }
-
-// Each command has one reply, in its turn. Orders get `order_reply`, and the rest their usual one.
-fn expect_replies(replies: Str, commands: [Waiting], order_reply: Str) {
-  expect replies.lines().size == commands.size
-  for i, reply in replies.lines() {
-    expect reply.starts_with(commands[i].reply_start else order_reply)
-  }
-}
-
 test "a shutdown is prompt, and answers every command that has arrived" (waiting: FewWaiting)
     with scenarios {
   with_server(() => {
@@ -1183,19 +1026,6 @@ test "a connection is closed after just an unbroken minute of silence and an idl
     wait(30s)
     expect send("other", "STOP\nRESUME\nRIVER 6 100\n") == "OK\nERR nothing-stopped\nOK\n"
     expect_idle_after_a_minute("watched", since)
-  })
-}
-
-// Sends text on a new connection, closes its sending side, and returns all that comes back.
-fn send_and_finish(text: Str) -> Text {
-  scenarios.main_host().run_function(() => {
-    socket = net.connect("127.0.0.1", scenarios.port)
-    socket.add(text)
-    Net.shutdown(socket)
-
-    var received = List<u8>()
-    while socket.next() is some(bytes) { received.extend(bytes) }
-    received.utf8_lossy()
   })
 }
 
