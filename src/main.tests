@@ -2,7 +2,6 @@
 import tasks
 import server/scenarios { checkpoint, close, send_sigterm, wait, write_bytes }
 import ./gauging { Limits }
-import ./units { Level }
 import ./scenes/callers {
   ask, ask_for_lines, cross_through, gauge_at, send, send_and_finish, stop_after,
 }
@@ -12,103 +11,12 @@ import ./scenes/replies {
 }
 import ./scenes/waiting { FewWaiting, Waiting, expect_replies, lines_of }
 
-fn with_server(options: Str = "", scene: fn()) {
+pub fn with_server(options: Str = "", scene: fn()) {
   scenarios.run(
     main,
     settings: "--listen 127.0.0.1:{scenarios.port} {options}".words().list(),
     scene,
   )
-}
-
-test "TRUTH gives the river's real flow" with scenarios {
-  with_server(() => {
-    expect send("a", "TRUTH\r\n") == "OK level=5.000 flow=226.263\n"
-  })
-}
-
-test "the trolley starts at the left bank with the meter up" with scenarios {
-  with_server(() => {
-    status = send("a", "STATUS\n")
-    expect status.ends_with(
-      " width=60.000 level=5.000 position=0.000 line=0.000 angle=0.000 meter=dry\n"
-    )
-  })
-}
-
-test "a minute passes each second, and every caller sees the flood" with scenarios {
-  with_server(() => {
-    expect send("a", "RIVER 8 600\n") == "OK\n"
-    wait(5s)
-    halfway = send("b", "STATUS\n")
-    expect 300 <= whole(halfway, "time") <= 315
-    expect 6_500 <= thousandths(halfway, "level") <= 6_600
-
-    wait(5s)
-    expect thousandths(send("b", "STATUS\n"), "level") == 8_000
-    expect send("a", "river 5 0\ntruth\n") == "OK\nOK level=5.000 flow=226.263\n"
-  })
-}
-
-test "the slowest flood keeps its pace through an order and a STOP" with scenarios {
-  with_server("--pace 3600", () => {
-    start = send("a", "RIVER 10 604800\nSTATUS\n")
-    expect ask("a", "SOUND 1\n").starts_with("OK ")
-    expect send("b", "STOP\n") == "OK\n"
-    wait(5s)
-
-    status = send("b", "STATUS\n")
-    seconds = whole(status, "time") - whole(start, "time")
-    expect thousandths(status, "level") == 5_000 + 5_000 * seconds / 604_800
-  })
-}
-
-test "the clock keeps its pace, however slow or fast" with scenarios {
-  pace = each(1, 77, 3_600)
-  with_server("--pace {pace}", () => {
-    wait(10s)
-    expect 10 * pace <= whole(send("a", "STATUS\n"), "time") <= 10 * pace + pace / 5
-  })
-}
-
-test "SOUND measures one place, anywhere from bank to bank" with scenarios {
-  with_server(() => {
-    expect ask("a", "SOUND 27.5\n")
-      == "OK position=27.500 depth=2.901 speed=1.436 level=5.000 line=9.904 angle=1.600\n"
-    expect thousandths(ask("a", "SOUND 60\n"), "position") == 60_000
-    expect thousandths(ask("a", "SOUND 0\n"), "position") == 0
-    expect ask("a", "SOUND 60.001\n") == "ERR bad-argument usage: SOUND 0..WIDTH\n"
-  })
-}
-
-test "a depth that's close to halfway between two millimeters isn't too deep" with scenarios {
-  with_server(() => {
-    expect send("a", "RIVER 5.254 0\n") == "OK\n"
-    reply = ask("a", "SOUND 27.5\n")
-    expect reply.ends_with(" level=5.254 line=9.906 angle=1.946\n")
-    expect thousandths(reply, "depth") is 3_154 | 3_155
-
-    expect send("a", "RIVER 6.295 0\n") == "OK\n"
-    expect thousandths(ask("a", "SOUND 27.5\n"), "depth") is 4_195 | 4_196
-
-    expect send("a", "RIVER 7.138 0\n") == "OK\n"
-    expect thousandths(ask("a", "SOUND 27.5\n"), "depth") is 5_038 | 5_039
-  })
-}
-
-test "0.749 m of water is timed at one setting, and 0.75 m at two" with scenarios {
-  with_server(() => {
-    expect send("a", "RIVER 4.294 0\n") == "OK\n"
-    expect ask("a", "SOUND 0\n").starts_with("OK position=0.000 depth=0.749 speed=0.578 ")
-    expect send("a", "RIVER 4.295 0\n") == "OK\n"
-    expect ask("a", "SOUND 0\n").starts_with("OK position=0.000 depth=0.750 speed=0.583 ")
-  })
-}
-
-test "in a fast flood, only seconds with the meter near its setting count" with scenarios {
-  with_server(() => {
-    expect send("a", "RIVER 10 200\nSOUND 27.5\n") == "OK\n"
-    expect thousandths(ask("a", ""), "speed") == 2_142
-  })
 }
 
 test "a caller that waits minutes for a sounding isn't dropped as idle" with scenarios {
@@ -127,15 +35,6 @@ test "commands that are sent together are answered in order" with scenarios {
   })
 }
 
-test "of callers that order at once, one gets its own sounding and the rest hear busy"
-    with scenarios {
-  with_server(() => {
-    replies = simulate(only: [], () => tasks.map_index(3, i => ask("caller-{i}", "SOUND {i}\n")))
-    expect replies.count(reply => reply == "ERR busy\n") == 2
-    expect any i in 0..3 { replies[i].starts_with("OK position={i}.000 ") }
-  })
-}
-
 test "another caller can watch an order and stop it" with scenarios {
   with_server(() => {
     expect send("a", "SOUND 20\n") == ""
@@ -148,61 +47,6 @@ test "another caller can watch an order and stop it" with scenarios {
     after = send("b", "STATUS\n")
     expect after.contains("machine=idle") and after.contains("meter=dry")
     expect send("b", "STOP\n") == "OK\n"
-  })
-}
-
-test "CROSS reports each sounding, then the strips, then the total" with scenarios {
-  with_server(() => {
-    reply = ask("a", "CROSS first=2 share=100\n")
-    expect reply.lines() == [
-      "SOUNDING position=15.000 depth=2.442 speed=1.280 level=5.000 line=9.443 angle=1.071",
-      "SOUNDING position=45.000 depth=2.873 speed=1.426 level=5.000 line=9.876 angle=1.564",
-      "STRIP from=0.000 to=30.000 position=15.000 depth=2.442 speed=1.280 flow=93.773 share=43.278",
-      "STRIP from=30.000 to=60.000 position=45.000 depth=2.873 speed=1.426 flow=122.907 share=56.723",
-      "OK flow=216.680 strips=2 number=1 start={whole(reply, "start")} end={whole(reply, "end")}"
-        + " mean-level=5.000 first-level=5.000 last-level=5.000 rise=0.000 fall=0.000 verdict=good",
-    ]
-  })
-}
-
-test "only finished crossings are numbered and kept, and they're timed by the clock of STATUS"
-    with scenarios {
-  with_server(() => {
-    expect ask("a", "SOUND 27.5\n").starts_with("OK ")
-    _ = send("a", "CROSS\n")
-    expect send("b", "STOP\n") == "OK\n"
-    expect ask("a", "").ends_with("ERR stopped\n")
-
-    before = whole(send("b", "STATUS\n"), "time")
-    total = last_line(ask("a", "CROSS first=2 share=100\n"))
-    after = whole(send("b", "STATUS\n"), "time")
-    (start, end) = (whole(total, "start"), whole(total, "end"))
-    expect before <= start < end <= after
-
-    fields = "flow=216.680 strips=2 number=1 start={start} end={end} mean-level=5.000"
-      + " first-level=5.000 last-level=5.000 rise=0.000 fall=0.000 verdict=good"
-    expect total == "OK {fields}"
-    expect ask("b", "GAUGINGS\n") == "GAUGING used=yes {fields}\nOK gaugings=1 used=1\n"
-    expect send("b", "FLOW\n") == "OK level=5.000 flow=216.680 verdict=good\n"
-    expect send("b", "FLOW 5.001\n") == "ERR unrated\n"
-  })
-}
-
-test "a total's start and end are the times of its first and last levels" with scenarios {
-  with_server(() => {
-    // The river rises 1 mm a second.
-    since = whole(send("b", "RIVER 10 5000\nSTATUS\n"), "time")
-    wait(1s)
-    reply = ask("a", "CROSS first=2 share=100\n")
-    expect thousandths(reply, "first-level") == 5_000 + whole(reply, "start") - since
-    expect thousandths(reply, "last-level") == 5_000 + whole(reply, "end") - since
-  })
-}
-
-test "the mean level weights each sounding's level by its strip's flow" with scenarios {
-  with_server(() => {
-    total = last_line(cross_through("CROSS first=2 share=100", ["6"]))
-    expect thousandths(total, "flow") == 296_060 and thousandths(total, "mean-level") == 5_683
   })
 }
 
@@ -528,67 +372,6 @@ test "callers that use the book at once lose no change, and don't disturb a cros
 
     expect without_number_and_times(start + ask("a", "")) == without_number_and_times(alone)
     expect last_line(ask("a", "GAUGINGS\n")) == "OK gaugings=5 used=1"
-  })
-}
-
-type FewSoundings = Int where 3 <= it <= 6
-type Jumps = List<Level> where it.size <= 4
-
-test "a crossing's report agrees with its soundings, its limits and the river's jumps" (
-  first: FewSoundings,
-  extra: FewSoundings,
-  limits: Limits,
-  jumps: Jumps,
-) with scenarios {
-  with_server(() => {
-    options = "share={F64(limits.share) / 1000.0} rise={F64(limits.rise) / 1000.0}"
-      + " fall={F64(limits.fall) / 1000.0}"
-    var reply = send("a", "CROSS first={first} extra={extra} {options}\n")
-    for level in jumps {
-      expect send("b", "RIVER {F64(level) / 1000.0} 0\n") == "OK\n"
-    }
-
-    reply.add(ask("a", ""))
-    expect_consistent_report(reply, limits)
-
-    strips = measurements(reply, "STRIP ").size
-    expect first <= strips <= first + extra
-    if reply.ends_with("share\n") { expect strips == first + extra }
-
-    var levels: List<Int> = [5_000], rise = 0, fall = 0
-    for level in jumps {
-      for earlier in levels {
-        rise = max(rise, level - earlier)
-        fall = max(fall, earlier - level)
-      }
-
-      levels.push(level)
-    }
-
-    expect thousandths(reply, "rise") == rise
-    expect thousandths(reply, "fall") == fall
-    expect thousandths(reply, "first-level") == 5_000
-    expect thousandths(reply, "last-level") == levels.last()
-  })
-}
-
-test "callers that compete for the machine each get the crossing that they'd get alone"
-    with scenarios {
-  with_server(() => {
-    orders = List.filled_by(3, i => "CROSS first={i + 1} share=100\n")
-    alone = orders.map(order => ask("alone", order))
-    together = simulate(only: [], () => tasks.map_index(3, i => {
-      loop {
-        reply = ask("caller-{i}", orders[i])
-        if reply != "ERR busy\n" { return reply }
-      }
-    }))
-
-    expect together.map(without_number_and_times) == alone.map(without_number_and_times)
-
-    in_turn = (alone + together).sorted_by(reply => whole(reply, "start"))
-    expect in_turn.map(reply => whole(reply, "number")) == [1, 2, 3, 4, 5, 6]
-    expect every i in 1..6 { whole(in_turn[i - 1], "end") < whole(in_turn[i], "start") }
   })
 }
 
