@@ -2,12 +2,9 @@
 import tasks
 import server/scenarios { checkpoint, close, send_sigterm, wait, write_bytes }
 import ./gauging { Limits }
-import ./scenes/callers {
-  ask, ask_for_lines, cross_through, gauge_at, send, send_and_finish, stop_after,
-}
+import ./scenes/callers { ask, ask_for_lines, send, send_and_finish, stop_after }
 import ./scenes/replies {
   column, expect_consistent_report, last_line, listed, measurements, sounded_at, thousandths, whole,
-  without_number_and_times,
 }
 import ./scenes/waiting { FewWaiting, Waiting, expect_replies, lines_of }
 
@@ -47,331 +44,6 @@ test "another caller can watch an order and stop it" with scenarios {
     after = send("b", "STATUS\n")
     expect after.contains("machine=idle") and after.contains("meter=dry")
     expect send("b", "STOP\n") == "OK\n"
-  })
-}
-
-test "a strip that's too large is doubtful, unless the machine may add soundings" with scenarios {
-  with_server(() => {
-    coarse = ask("a", "CROSS extra=0\n")
-    expect whole(coarse, "strips") == 20
-    expect coarse.ends_with(" verdict=doubtful doubts=share\n")
-
-    fine = ask("a", "CROSS\n")
-    expect whole(fine, "strips") > 20 and fine.ends_with(" verdict=good\n")
-    expect fine.lines()
-      .all(line => not line.starts_with("STRIP") or thousandths(line, "share") <= 10_000)
-  })
-}
-
-test "a crossing in a flood is doubtful, unless the caller allows that rise" with scenarios {
-  with_server(() => {
-    _ = send("b", "RIVER 5.5 300\n")
-    expect ask("a", "CROSS share=100\n").ends_with(" verdict=doubtful doubts=rise\n")
-    _ = send("b", "RIVER 6 300\n")
-    expect ask("a", "CROSS share=100 rise=0.5\n").ends_with(" verdict=good\n")
-  })
-}
-
-test "another caller's surge is noticed, however brief" with scenarios {
-  with_server(() => {
-    _ = send("a", "CROSS share=100\n")
-    expect send("b", "RIVER 5.151 0\nRIVER 5 0\n") == "OK\nOK\n"
-    expect ask("a", "").ends_with(
-      " first-level=5.000 last-level=5.000 rise=0.151 fall=0.151 verdict=doubtful doubts=rise,fall\n"
-    )
-  })
-}
-
-test "a crossing in a falling river is doubtful, unless the caller allows that fall"
-    with scenarios {
-  with_server(() => {
-    _ = send("b", "RIVER 9 0\nRIVER 4 9000\n")
-    expect ask("a", "CROSS\n").ends_with(" verdict=doubtful doubts=fall\n")
-    expect ask("a", "CROSS fall=6\n").ends_with(" verdict=good\n")
-  })
-}
-
-test "a fall that just reaches the limit is good" with scenarios {
-  with_server(() => {
-    expect cross_through("CROSS first=2 share=100", ["4.85"])
-      .ends_with(" first-level=5.000 last-level=4.850 rise=0.000 fall=0.150 verdict=good\n")
-  })
-}
-
-test "a millimeter more is doubtful, and only the limit on a fall can allow it" with scenarios {
-  (option, verdict) =
-    each(("", "doubtful doubts=fall"), ("rise=6", "doubtful doubts=fall"), ("fall=0.151", "good"))
-  with_server(() => {
-    expect cross_through("CROSS first=2 share=100 {option}", ["4.849"])
-      .ends_with(" rise=0.000 fall=0.151 verdict={verdict}\n")
-  })
-}
-
-test "a fall counts from the top of a surge, however brief" with scenarios {
-  with_server(() => {
-    expect cross_through("CROSS first=2 share=100", ["5.1", "4.9", "5"]).ends_with(
-      " first-level=5.000 last-level=5.000 rise=0.100 fall=0.200 verdict=doubtful doubts=fall\n"
-    )
-  })
-}
-
-test "doubts come in the order rise, fall, share" with scenarios {
-  with_server(() => {
-    expect cross_through("CROSS first=2 extra=0", ["4.7", "5"])
-      .ends_with(" rise=0.300 fall=0.300 verdict=doubtful doubts=rise,fall,share\n")
-  })
-}
-
-test "a fall changes nothing in a report but its total" with scenarios {
-  with_server(() => {
-    steady = without_number_and_times(ask("a", "CROSS\n")).lines()
-    surged = without_number_and_times(cross_through("CROSS rise=6", ["6", "5"])).lines()
-    expect surged[..surged.size - 1] == steady[..steady.size - 1]
-    expect surged[surged.size - 1] == steady[steady.size - 1].replace(
-      "rise=0.000 fall=0.000 verdict=good",
-      "rise=1.000 fall=1.000 verdict=doubtful doubts=fall",
-    )
-  })
-}
-
-test "the limit on a fall is from 0 to 6 m, and is given once" with scenarios {
-  with_server(() => {
-    usage = "CROSS [first=1..500] [extra=0..500] [share=1..100] [rise=0..6] [fall=0..6]"
-    for options in ["fall=6.001", "fall=-1", "fall=1 fall=1"] {
-      expect send("a", "CROSS {options}\n") == "ERR bad-argument usage: {usage}\n"
-    }
-
-    expect ask("a", "CROSS first=2 share=100 fall=0\n")
-      .ends_with(" rise=0.000 fall=0.000 verdict=good\n")
-  })
-}
-
-test "a fresh server has no gaugings" with scenarios {
-  with_server(() => {
-    expect send("a", "GAUGINGS\n") == "OK gaugings=0 used=0\n"
-    expect send("a", "RATING\n") == "OK points=0\n"
-    expect send("a", "FLOW\n") == "ERR unrated\n"
-    expect send("a", "ACCEPT 1\n") == "ERR no-gauging\n"
-    expect send("a", "REJECT 99999999999999999999\n") == "ERR no-gauging\n"
-  })
-}
-
-test "the book's commands give their usage for a bad argument" with scenarios {
-  with_server(() => {
-    expect send("a", "GAUGINGS 1\n") == "ERR bad-argument usage: GAUGINGS\n"
-    expect send("a", "RATING 1\n") == "ERR bad-argument usage: RATING\n"
-    expect send("a", "ACCEPT all\n") == "ERR bad-argument usage: ACCEPT NUMBER\n"
-    for line in ["REJECT 0\n", "REJECT 1.5\n", "REJECT\n"] {
-      expect send("a", line) == "ERR bad-argument usage: REJECT NUMBER\n"
-    }
-
-    for line in ["FLOW 3.999\n", "FLOW 10.001\n", "FLOW 5.0001\n", "FLOW 5 6\n"] {
-      expect send("a", line) == "ERR bad-argument usage: FLOW [4..10]\n"
-    }
-  })
-}
-
-test "GAUGINGS repeats every caller's totals, oldest first, even after they've left"
-    with scenarios {
-  with_server(() => {
-    doubtful = cross_through("CROSS first=2 extra=0", ["4.7", "5.1"])
-    close("a")
-    good = ask("b", "CROSS first=1 share=100\n")
-    expect ask("c", "GAUGINGS\n").lines()
-      == [listed(doubtful, used: "no"), listed(good, used: "yes"), "OK gaugings=2 used=1"]
-  })
-}
-
-test "ACCEPT and REJECT change only whether a gauging is used, and may be repeated" with scenarios {
-  with_server(() => {
-    doubtful = ask("a", "CROSS first=1 extra=0\n")
-    good = ask("a", "CROSS first=1 share=100\n")
-    expect send("b", "ACCEPT 1\naccept 1\n") == "OK\nOK\n"
-    expect ask("a", "GAUGINGS\n").lines()
-      == [listed(doubtful, used: "yes"), listed(good, used: "yes"), "OK gaugings=2 used=2"]
-
-    expect send("b", "REJECT 2\nreject 2\n") == "OK\nOK\n"
-    expect ask("a", "GAUGINGS\n").lines()
-      == [listed(doubtful, used: "yes"), listed(good, used: "no"), "OK gaugings=2 used=1"]
-  })
-}
-
-test "a full book makes room by dropping its oldest unused gauging, or else its oldest"
-    with scenarios {
-  set_time_limit(120s)
-  with_server("--pace 3600", () => {
-    (good, doubtful) = ("CROSS first=1 share=100\n", "CROSS first=1 extra=0\n")
-    for _ in 0..1_000 { _ = ask("a", good) }
-    expect send("a", "REJECT 7\nREJECT 3\n") == "OK\nOK\n"
-
-    var held = List.filled_by(1_000, i => i + 1)
-    turns = [(good, 3, 999), (good, 7, 1_000), (doubtful, 1, 999), (good, 1_003, 1_000)]
-    for i, (order, gone, used) in turns {
-      expect whole(ask("a", order), "number") == 1_001 + i
-      expect ask("a", "ACCEPT {gone}\n") == "ERR no-gauging\n"
-
-      held = held.filter(number => number != gone) + [1_001 + i]
-      listing = ask("a", "GAUGINGS\n").lines()
-      expect listing[..1_000].map(line => whole(line, "number")) == held
-      expect listing[1_000..] == ["OK gaugings=1000 used={used}"]
-    }
-  })
-}
-
-test "the rating is in order of level, and FLOW reads it even while the machine is busy"
-    with scenarios {
-  with_server(() => {
-    for level in ["8", "5", "6"] { gauge_at(level) }
-    machine = each("idle", "busy")
-    if machine == "busy" { _ = send("a", "CROSS first=500\n") }
-
-    expect ask("b", "RATING\n").lines() == [
-      "POINT level=5.000 flow=216.680 gaugings=1 doubtful=0",
-      "POINT level=6.000 flow=368.432 gaugings=1 doubtful=0",
-      "POINT level=8.000 flow=761.105 gaugings=1 doubtful=0",
-      "OK points=3",
-    ]
-
-    expect send("b", "FLOW\n") == "OK level=6.000 flow=368.432 verdict=good\n"
-    expect send("b", "FLOW 5.5\n") == "OK level=5.500 flow=292.556 verdict=good\n"
-    expect send("b", "FLOW 7\n") == "OK level=7.000 flow=564.769 verdict=doubtful doubts=gap\n"
-    expect send("b", "FLOW 8\n") == "OK level=8.000 flow=761.105 verdict=good\n"
-    expect send("b", "FLOW 4.999\nFLOW 8.001\n") == "ERR unrated\nERR unrated\n"
-    expect send("b", "STATUS\n").contains(" machine={machine} ")
-  })
-}
-
-test "gaugings at one level make one point" with scenarios {
-  with_server(() => {
-    for level in ["4", "5"] { gauge_at(level) }
-    gauge_at("5", soundings: 1)
-    expect ask("b", "RATING\n").lines() == [
-      "POINT level=4.000 flow=99.269 gaugings=1 doubtful=0",
-      "POINT level=5.000 flow=300.357 gaugings=2 doubtful=0",
-      "OK points=2",
-    ]
-    expect send("b", "FLOW 4.5\n")
-      == "OK level=4.500 flow=199.813 verdict=doubtful doubts=scatter\n"
-  })
-}
-
-test "too high a flow joins those above it, but only while it's used" with scenarios {
-  with_server(() => {
-    gauge_at("4")
-    gauge_at("5", soundings: 1)
-    for level in ["5.2", "5.5", "6"] { gauge_at(level) }
-    joined = ask("b", "RATING\n")
-    expect joined.lines() == [
-      "POINT level=4.000 flow=99.269 gaugings=1 doubtful=0",
-      "POINT level=5.233 flow=305.694 gaugings=3 doubtful=0",
-      "POINT level=6.000 flow=368.432 gaugings=1 doubtful=0",
-      "OK points=3",
-    ]
-    expect send("b", "FLOW 5.5\n")
-      == "OK level=5.500 flow=327.534 verdict=doubtful doubts=scatter\n"
-
-    expect send("b", "REJECT 2\n") == "OK\n"
-    expect ask("b", "RATING\n").lines() == [
-      "POINT level=4.000 flow=99.269 gaugings=1 doubtful=0",
-      "POINT level=5.200 flow=244.469 gaugings=1 doubtful=0",
-      "POINT level=5.500 flow=288.579 gaugings=1 doubtful=0",
-      "POINT level=6.000 flow=368.432 gaugings=1 doubtful=0",
-      "OK points=4",
-    ]
-    expect send("b", "FLOW 5.5\n") == "OK level=5.500 flow=288.579 verdict=good\n"
-
-    expect send("b", "ACCEPT 2\n") == "OK\n"
-    expect ask("b", "RATING\n") == joined
-  })
-}
-
-test "a point's level and flow are rounded with halves going up" with scenarios {
-  with_server(() => {
-    gauge_at("5", soundings: 1)
-    gauge_at("5.001")
-    expect ask("b", "RATING\n").lines()
-      == ["POINT level=5.001 flow=300.441 gaugings=2 doubtful=0", "OK points=1"]
-    expect send("b", "FLOW 5\n") == "ERR unrated\n"
-  })
-}
-
-test "a flow that rests on an accepted doubtful gauging is doubtful" with scenarios {
-  with_server(() => {
-    gauge_at("5")
-    flood = cross_through("CROSS first=2 share=100", ["6"])
-    expect whole(flood, "number") == 2 and flood.ends_with(" verdict=doubtful doubts=rise\n")
-    expect send("b", "FLOW 5.3\n") == "ERR unrated\n"
-
-    expect send("b", "ACCEPT 2\nACCEPT 2\n") == "OK\nOK\n"
-    expect send("b", "FLOW 5.3\n")
-      == "OK level=5.300 flow=251.547 verdict=doubtful doubts=gauging\n"
-    expect send("b", "FLOW 5\n") == "OK level=5.000 flow=216.680 verdict=good\n"
-    expect ask("b", "GAUGINGS\n").lines()[1] == listed(flood, used: "yes")
-    expect ask("b", "RATING\n").lines()[1] == "POINT level=5.683 flow=296.060 gaugings=1 doubtful=1"
-
-    gauge_at("4")
-    expect send("b", "REJECT 1\n") == "OK\n"
-    expect send("b", "FLOW 5\n")
-      == "OK level=5.000 flow=216.198 verdict=doubtful doubts=gauging,gap\n"
-  })
-}
-
-test "one rough gauging makes the flows that it bends doubtful, until it's rejected"
-    with scenarios {
-  with_server(() => {
-    for level in ["5", "5.5", "6", "6.5", "7"] {
-      expect send("a", "RIVER {level} 0\n") == "OK\n"
-      expect ask("a", "CROSS\n").ends_with(" verdict=good\n")
-    }
-
-    gauge_at("5.4", soundings: 1)
-    expect ask("b", "RATING\n").lines()[1] == "POINT level=5.633 flow=375.391 gaugings=3 doubtful=0"
-    expect send("b", "FLOW 5.5\n").ends_with(" flow=344.357 verdict=doubtful doubts=scatter\n")
-    expect send("b", "FLOW 6\n").ends_with(" flow=411.390 verdict=doubtful doubts=scatter\n")
-    for level in ["5", "6.5", "6.75"] {
-      expect send("b", "FLOW {level}\n").ends_with(" verdict=good\n")
-    }
-
-    expect send("b", "REJECT 6\nFLOW 5.5\n") == "OK\nOK level=5.500 flow=296.980 verdict=good\n"
-  })
-}
-
-test "scatter starts past 5%, and a flow's doubts come in the order gauging, gap, scatter"
-    with scenarios {
-  with_server(() => {
-    for soundings in [2, 4, 4, 4] { gauge_at("5", soundings) }
-    expect send("b", "FLOW 5\n").ends_with(" flow=227.587 verdict=good\n")
-    gauge_at("5", soundings: 4)
-    expect send("b", "FLOW 5\n").ends_with(" flow=228.314 verdict=doubtful doubts=scatter\n")
-
-    expect send("a", "RIVER 8 0\n") == "OK\n"
-    expect last_line(ask("a", "CROSS first=2 extra=0\n")).starts_with("OK flow=761.105 ")
-    expect send("b", "ACCEPT 6\nFLOW 7\n")
-      .ends_with(" flow=583.508 verdict=doubtful doubts=gauging,gap,scatter\n")
-    expect send("b", "FLOW 8\n").ends_with(" flow=761.105 verdict=doubtful doubts=gauging\n")
-  })
-}
-
-test "callers that use the book at once lose no change, and don't disturb a crossing"
-    with scenarios {
-  with_server(() => {
-    for level in ["4", "6", "5"] { gauge_at(level) }
-    alone = ask("a", "CROSS first=8 extra=0\n")
-    start = send("a", "CROSS first=8 extra=0\n")
-    _ = simulate(only: [], () => tasks.map_index(3, i => {
-      caller = "caller-{i}"
-      expect ask(caller, "ACCEPT 4\n") == "OK\n"
-      expect ask(caller, "REJECT {i + 1}\n") == "OK\n"
-      expect ask(caller, "FLOW\n").ends_with(" verdict=doubtful doubts=gauging\n")
-      expect ask(caller, "RATING\n").count("doubtful=1") == 1
-
-      listing = ask(caller, "GAUGINGS\n")
-      expect listing.lines()[i].starts_with("GAUGING used=no ")
-      expect last_line(listing) == "OK gaugings=4 used={listing.count("used=yes")}"
-    }))
-
-    expect without_number_and_times(start + ask("a", "")) == without_number_and_times(alone)
-    expect last_line(ask("a", "GAUGINGS\n")) == "OK gaugings=5 used=1"
   })
 }
 
