@@ -55,6 +55,24 @@ test "ACCEPT and REJECT change only whether a gauging is used, and may be repeat
   })
 }
 
+test "a gauging's number is read exactly, however it's written and however large" with scenarios {
+  with_server(() => {
+    gauge_at("5")
+    for number in [
+      "2", "9223372036854775807", "9223372036854775808", "18446744073709551617",
+      "+99999999999999999999",
+    ] {
+      expect send("a", "REJECT {number}\n") == "ERR no-gauging\n"
+    }
+
+    expect last_line(ask("a", "GAUGINGS\n")) == "OK gaugings=1 used=1"
+    expect send("a", "REJECT +1\n") == "OK\n"
+    expect last_line(ask("a", "GAUGINGS\n")) == "OK gaugings=1 used=0"
+    expect send("a", "ACCEPT 0000000000000000000000001\n") == "OK\n"
+    expect last_line(ask("a", "GAUGINGS\n")) == "OK gaugings=1 used=1"
+  })
+}
+
 test "a full book makes room by dropping its oldest unused gauging, or else its oldest"
     with scenarios {
   set_time_limit(120s)

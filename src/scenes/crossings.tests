@@ -6,7 +6,8 @@ import ../main { with_server }
 import ../units { Level }
 import ./callers { ask, cross_through, send }
 import ./replies {
-  expect_consistent_report, last_line, measurements, thousandths, whole, without_number_and_times,
+  expect_consistent_report, field, last_line, measurements, thousandths, whole,
+  without_number_and_times,
 }
 
 test "CROSS reports each sounding, then the strips, then the total" with scenarios {
@@ -61,6 +62,16 @@ test "the mean level weights each sounding's level by its strip's flow" with sce
   with_server(() => {
     total = last_line(cross_through("CROSS first=2 share=100", ["6"]))
     expect thousandths(total, "flow") == 296_060 and thousandths(total, "mean-level") == 5_683
+  })
+}
+
+test "in a fast flood, a flow is as far below the truth as README.md says" with scenarios {
+  (from, flood, percent_low) = each((5, "RIVER 9 3600", 6), (4, "RIVER 10 2000", 22))
+  with_server(() => {
+    expect send("a", "RIVER {from} 0\n{flood}\nCROSS\n") == "OK\nOK\n"
+    total = last_line(ask("a", ""))
+    truth = thousandths(send("a", "RIVER {field(total, "mean-level")} 0\nTRUTH\n"), "flow")
+    expect (truth - thousandths(total, "flow")).mul_div(100, truth, :half_up) == percent_low
   })
 }
 

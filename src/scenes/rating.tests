@@ -137,3 +137,18 @@ test "scatter starts past 5%, and a flow's doubts come in the order gauging, gap
     expect send("b", "FLOW 8\n").ends_with(" flow=761.105 verdict=doubtful doubts=gauging\n")
   })
 }
+
+test "a full book can drop its only flood gauging, and the rating loses that level" with scenarios {
+  set_time_limit(120s)
+  with_server("--pace 3600", () => {
+    gauge_at("8")
+    expect send("a", "RIVER 5 0\n") == "OK\n"
+    for _ in 0..999 { _ = ask("a", "CROSS first=1 share=100\n") }
+    expect send("a", "FLOW 8\n") == "OK level=8.000 flow=761.105 verdict=good\n"
+
+    expect ask("a", "CROSS first=1 extra=0\n").ends_with(" verdict=doubtful doubts=share\n")
+    expect send("a", "FLOW 8\n") == "ERR unrated\n"
+    expect ask("a", "RATING\n").lines()
+      == ["POINT level=5.000 flow=384.034 gaugings=999 doubtful=0", "OK points=1"]
+  })
+}

@@ -2,7 +2,7 @@
 import ../gauging { Limits }
 
 // Returns what follows the first `name=` in a reply.
-fn field(reply: Str, name: Str) -> Text {
+pub fn field(reply: Str, name: Str) -> Text {
   reply.words().filter_map(word => word.strip_prefix("{name}=")).first()
     else panic("no {name} in {reply}")
 }

@@ -22,6 +22,14 @@ test "a shutdown answers the orders that are waiting behind it" with scenarios {
   })
 }
 
+test "in a shutdown, a place beyond the far bank is refused like any other" with scenarios {
+  with_server(() => {
+    expect send("a", "SOUND 60\nSOUND 60.001\n") == ""
+    send_sigterm()
+    expect send("a", "") == "ERR shutdown\nERR shutdown\n"
+  })
+}
+
 test "a shutdown is prompt, and answers every command that has arrived" (waiting: FewWaiting)
     with scenarios {
   with_server(() => {

@@ -1,6 +1,6 @@
 // The machine, and its single soundings.
 import tasks
-import server/scenarios
+import server/scenarios { wait }
 import ../main { with_server }
 import ./callers { ask, send }
 import ./replies { thousandths }
@@ -61,5 +61,28 @@ test "of callers that order at once, one gets its own sounding and the rest hear
     replies = simulate(only: [], () => tasks.map_index(3, i => ask("caller-{i}", "SOUND {i}\n")))
     expect replies.count(reply => reply == "ERR busy\n") == 2
     expect any i in 0..3 { replies[i].starts_with("OK position={i}.000 ") }
+  })
+}
+
+test "a busy machine refuses an order, but a bad argument comes first" with scenarios {
+  with_server(() => {
+    _ = send("a", "CROSS\n")
+    expect send("b", "SOUND 60\nCross first=2\n") == "ERR busy\nERR busy\n"
+    expect send("b", "SOUND 60.001\n") == "ERR bad-argument usage: SOUND 0..WIDTH\n"
+    expect send("b", "CROSS FIRST=2\n").starts_with("ERR bad-argument usage: CROSS [first=")
+  })
+}
+
+test "the idle machine keeps the meter 1 m clear of the water, and never lowers it" with scenarios {
+  with_server(() => {
+    for (command, line) in [
+      ("SOUND 27.5", "6.000"),
+      ("RIVER 8 0", "3.000"),
+      ("RIVER 5 0", "3.000"),
+    ] {
+      expect ask("a", "{command}\n").starts_with("OK")
+      wait(2s)
+      expect send("a", "STATUS\n").ends_with(" position=27.500 line={line} angle=0.000 meter=dry\n")
+    }
   })
 }

@@ -62,6 +62,24 @@ test "a STOP also ends the orders that are waiting behind the one under way" wit
   })
 }
 
+test "a caller's own STOP waits its turn, and another's spares the commands that aren't orders"
+    with scenarios {
+  with_server(() => {
+    own = ask_for_lines("a", "CROSS first=2 share=100\nSTOP\nRESUME\n", 7).lines()
+    expect own[4].starts_with("OK flow=216.680 strips=2 number=1 ")
+    expect own[5..] == ["OK", "ERR nothing-stopped"]
+
+    _ = ask_for_lines("a", "CROSS first=2 share=100\nREJECT 1\nSOUND 1\nRIVER 6 0\n", 1)
+    expect send("b", "STOP\n") == "OK\n"
+    expect send("a", "") == "ERR stopped\nOK\nERR stopped\nOK\n"
+
+    total = last_line(ask("b", "RESUME\n"))
+    expect total.starts_with("OK flow=296.060 strips=2 number=2 ")
+    expect thousandths(total, "mean-level") == 5_683 and total.ends_with(" doubts=rise")
+    expect last_line(ask("b", "GAUGINGS\n")) == "OK gaugings=2 used=0"
+  })
+}
+
 test "one STOP ends a thousand waiting crossings, even if their caller has hung up" with scenarios {
   hangs_up = each(false, true)
   with_server(() => {
