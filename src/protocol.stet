@@ -111,6 +111,9 @@ pub fn parse_error_reply(error: ParseError) -> Text {
   }
 }
 
+pub const ok_reply = "OK\n"
+pub const full_reply = "ERR full\n"
+pub const too_long_reply = "ERR too-long\n"
 pub const idle_reply = "ERR idle\n"
 pub const unfinished_line_reply = "ERR unfinished-line\n"
 pub const shutdown_reply = "ERR shutdown\n"

@@ -108,17 +108,18 @@ fn run_command(edit connection: listener.Connection, edit backlog: Backlog, comm
     }
     :river(level, duration) => {
       change_river(level, duration)
-      connection.send("OK\n")
+      connection.send(protocol.ok_reply)
     }
     :stop => {
       stop()
-      connection.send("OK\n")
+      connection.send(protocol.ok_reply)
     }
     :order(order) if backlog.is_stopped() => connection.send(stopped_order_reply(order))
     :order(order) => run_order(edit connection, edit backlog, order)
     :gaugings => connection.send(protocol.gaugings_reply(book_now().value))
     :mark(number, is_used) => {
-      connection.send(if mark(number, is_used) { "OK\n" } else { protocol.no_gauging_reply })
+      is_in_book = mark(number, is_used)
+      connection.send(if is_in_book { protocol.ok_reply } else { protocol.no_gauging_reply })
     }
     :mark_missing => connection.send(protocol.no_gauging_reply)
     :rating => connection.send(protocol.rating_reply(Rating(book_now().value)))
@@ -228,8 +229,8 @@ fn send_news(edit connection: listener.Connection, edit backlog: Backlog, id: Or
 // The listener calls this whenever a connection ends, unless handle_connection returned normally.
 pub fn send_goodbye(socket: net.Conn, reason: listener.EndReason) {
   match reason {
-    :full => _ = Net.write(socket, "ERR full\n")
-    :too_long => _ = Net.write(socket, "ERR too-long\n")
+    :full => _ = Net.write(socket, protocol.full_reply)
+    :too_long => _ = Net.write(socket, protocol.too_long_reply)
     :draining | :idle | :stopped(_) | :closed | :aborted => {}
   }
 }
