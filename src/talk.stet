@@ -5,17 +5,15 @@ import tasks
 import server/listener
 import ./backlog { Backlog }
 import ./book { Book }
+import ./input
 import ./protocol { Command }
 import ./rating { Rating }
 import ./state { News, Order, OrderId, Shared, State, news_for }
 import ./total { GaugingNumber }
 import ./units { Level, Seconds }
 
-const max_line_size = 256
-const max_silence = 60s
-
 pub const options: listener.Options = listener.Options {
-  idle_timeout: 1s,         // how often read_input looks at the machine
+  idle_timeout: 1s,         // how often a silent caller's timer is updated
   evict_when_full: :never,  // a caller that hasn't spoken may be holding its place for a STOP
   shutdown_timeout: 4s,
   files_per_connection: 0,
@@ -44,7 +42,7 @@ pub fn handle_connection(edit connection: listener.Connection) {
 
   var backlog = Backlog()
   loop {
-    line = match read_input(edit connection) {
+    line = match input.next(edit connection) {
       :line(bytes) => bytes
       :unfinished_line => return connection.send(protocol.unfinished_line_reply)
       :silence => return connection.send(protocol.idle_reply)
@@ -61,41 +59,6 @@ pub fn handle_connection(edit connection: listener.Connection) {
 
     run_command(edit connection, edit backlog, command)
   }
-}
-
-type Input = line(List<u8>) | unfinished_line | silence
-
-// Gives up once the caller has been silent, and the machine idle, for all of `max_silence`.
-fn read_input(edit connection: listener.Connection) -> Input {
-  var seen = activity(connection), since = Clock.monotonic()
-  connection.mark_idle()
-  loop {
-    {
-      return :line(connection.read_line(max_line_size))
-    } catch reason {
-      if reason is :closed and has_unfinished_line(edit connection) { return :unfinished_line }
-      if reason is not :idle { fail reason }
-    }
-
-    now = activity(connection)
-    if now.is_busy or now != seen { since = Clock.monotonic() }
-    if Clock.monotonic() - since >= max_silence { return :silence }
-    seen = now
-  }
-}
-
-fn has_unfinished_line(edit connection: listener.Connection) -> Bool {
-  // This fails if nothing is left, or if the listener cut the caller off for speaking HTTP or TLS.
-  rest = connection.read_some(max_line_size + 1)
-  not protocol.is_blank(rest.strip_suffix("\r") else rest)
-}
-
-// This changes with each part of a line, and with each order, however brief.
-data Activity { unread: Int, last_order: OrderId, is_busy: Bool }
-
-fn activity(connection: listener.Connection) -> Activity {
-  (last_order, is_busy) = shared_state.read(Shared, state => (state.last_order, state.is_busy()))
-  Activity { unread: connection.buffered_size(), last_order, is_busy }
 }
 
 fn run_command(edit connection: listener.Connection, edit backlog: Backlog, command: Command) {
