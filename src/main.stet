@@ -11,23 +11,24 @@ import ./protocol
 import ./river { River }
 import ./state { Shared, State }
 import ./talk
+import ./orders
 
 // State's claims are about its methods, so only functions that just call one may edit it.
 claim never uses shared_state.change except [
   talk.change_river,
   talk.stop,
   talk.mark,
-  talk.take_news,
-  talk.place,
-  talk.withdraw,
+  orders.take_news,
+  orders.place,
+  orders.withdraw,
   clock.run,
 ]
 
 // There's no other way to place an order, to withdraw one, or to read or word its news.
-claim never uses State.place except [talk.run_order]
-claim never uses State.take_news except [talk.run_order]
-claim never uses protocol.news_reply except [talk.run_order]
-claim never uses State.withdraw except [talk.run_order]
+claim never uses State.place except [orders.run]
+claim never uses State.take_news except [orders.run]
+claim never uses protocol.news_reply except [orders.run]
+claim never uses State.withdraw except [orders.run]
 
 // Only a caller stops the machine, changes the river or marks a gauging, and only the clock lets
 // time pass.
