@@ -3,7 +3,7 @@ import shared_state
 import server/listener
 import ./backlog { Backlog }
 import ./protocol
-import ./state { News, Order, OrderId, Shared, State, news_for }
+import ./state { News, Order, OrderId, Refusal, Shared, State, news_for }
 
 pub fn run(edit connection: listener.Connection, edit backlog: Backlog, order: Order) {
   // It reads the news of the order that it placed, and in the end withdraws that one alone.
@@ -11,12 +11,19 @@ pub fn run(edit connection: listener.Connection, edit backlog: Backlog, order: O
   claim if succeeds { withdraws_its_own() }
   claim if fails { withdraws_its_own() }
 
-  // No work starts once the server is stopping, and until then every order reaches the machine.
+  // No work starts once the server is stopping, or behind a stopped order.
   claim before State.place { last listener.is_stopping returned false }
-  claim State.place called or listener.is_stopping returned true
+  claim if (old backlog).is_stopped() { State.place never called }
 
-  if listener.is_stopping() { return connection.send(protocol.shutdown_reply) }
-  id = place(order) catch refusal { return connection.send(protocol.refusal_reply(refusal)) }
+  // Every other order is the machine's to take or refuse.
+  claim State.place called
+    or listener.is_stopping returned true
+    or (old backlog).is_stopped()
+    or State.refusal(_, order, false, false) returned some(_)
+
+  id = place(order, backlog.is_stopped()) catch reason {
+    return connection.send(protocol.refusal_reply(reason))
+  }
 
   _placed = Placed { order: id }
   send_news(edit connection, edit backlog, id)
@@ -29,9 +36,15 @@ spec fn withdraws_its_own() -> Bool {
   }
 }
 
-fn place(order: Order) -> OrderId {
+fn place(order: Order, is_behind_stop: Bool) -> OrderId fails Refusal {
   // A change may be run again, and only the last run's id is this caller's.
   claim if succeeds { last State.place returned id and id == result }
+
+  // A change copies the state, so a long row of orders is refused by just reading it.
+  is_shutting_down = listener.is_stopping()
+  refusal =
+    shared_state.read(Shared, state => state.refusal(order, is_behind_stop, is_shutting_down))
+  if refusal is some(reason) { fail reason }
 
   shared_state.change(Shared, (state, _) => state.place(order))
 }

@@ -117,14 +117,16 @@ pub const too_long_reply = "ERR too-long\n"
 pub const idle_reply = "ERR idle\n"
 pub const unfinished_line_reply = "ERR unfinished-line\n"
 pub const shutdown_reply = "ERR shutdown\n"
-pub const stopped_reply = "ERR stopped\n"
+const stopped_reply = "ERR stopped\n"
 pub const no_gauging_reply = "ERR no-gauging\n"
 
 pub fn refusal_reply(refusal: Refusal) -> Text {
   match refusal {
+    :shutdown => shutdown_reply
+    :beyond_far_bank => parse_error_reply(:bad_argument(Verb.sound.usage))
+    :behind_stop => stopped_reply
     :busy => "ERR busy\n"
     :nothing_stopped => "ERR nothing-stopped\n"
-    :beyond_far_bank => parse_error_reply(:bad_argument(Verb.sound.usage))
   }
 }
 

@@ -17,7 +17,7 @@ pub shared port Shared = SharedState<State>
 
 pub type OrderId = Int
 pub type Order = sound(Position) | cross(Plan) | resume
-pub type Refusal = busy | beyond_far_bank | nothing_stopped
+pub type Refusal = shutdown | beyond_far_bank | behind_stop | busy | nothing_stopped
 
 // Each order ends with one piece of news, and only `progress` comes before that.
 pub type News = progress(Sounding) | sounded(Sounding) | gauged(Gauging, Total) | stopped
@@ -223,10 +223,6 @@ pub fn new(take river: River) -> SharedState<State> {
 
 pub fn State.is_busy(self) -> Bool { @job is not none }
 
-pub fn State.is_beyond_far_bank(self, order: Order) -> Bool {
-  order is :sound(position) and position > @cableway.river.width
-}
-
 pub fn State.change_river(edit self, level: Level, duration: Seconds) {
   claim @cableway.river.heads_for(level, duration)
   claim if duration > 0 { @cableway.river.level == old @cableway.river.level }
@@ -239,6 +235,24 @@ pub fn State.change_river(edit self, level: Level, duration: Seconds) {
 fn note_level(edit job: Job?, edit kept: Kept?, level: Level) {
   if edit job is some(Job { work: :crossing(crossing), .. }) { crossing.note_level(level) }
   if edit kept is some(Kept { crossing, .. }) { crossing.note_level(level) }
+}
+
+// Why an order can't be placed now, if it can't. The first reason that applies wins. An order is
+// behind a stop if it was waiting on its connection when a STOP ended the one ahead of it.
+pub fn State.refusal(
+  self,
+  order: Order,
+  is_behind_stop: Bool = false,
+  is_shutting_down: Bool = false,
+) -> Refusal? {
+  claim if is_behind_stop or is_shutting_down { result is not none }
+
+  if is_shutting_down and not is_behind_stop { return :shutdown }
+  if order is :sound(position) and position > @cableway.river.width { return :beyond_far_bank }
+  if is_behind_stop { return :behind_stop }
+  if @is_busy() { return :busy }
+  if order is :resume and @kept is none { return :nothing_stopped }
+  none
 }
 
 // Starts work on an order. The caller has to `withdraw` it in the end, however it went.
@@ -271,8 +285,7 @@ pub fn State.place(edit self, order: Order) -> OrderId fails Refusal {
     @job is some(job) and job.order == result and starts(job, order, old self)
   }
 
-  if @is_beyond_far_bank(order) { fail Refusal.beyond_far_bank }
-  if @is_busy() { fail Refusal.busy }
+  if @refusal(order) is some(reason) { fail reason }
 
   (start, work) = match order {
     :sound(position) => (@time, Work.sounding(Sounder(position)))
@@ -281,7 +294,7 @@ pub fn State.place(edit self, order: Order) -> OrderId fails Refusal {
       (@time, Work.crossing(Crossing(@cableway.river.width, @cableway.river.level, plan)))
     }
     :resume => {
-      kept = @kept.take() else fail Refusal.nothing_stopped
+      kept = @kept.take() else never
       (kept.start, Work.crossing(kept.crossing))
     }
   }

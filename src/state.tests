@@ -11,6 +11,19 @@ test "the machine is free as soon as an order ends, and the result waits for its
   expect state.is_busy() and not state.has_news(second)
 }
 
+test "a stop outranks a shutdown, and both outrank a busy machine or having nothing to resume" {
+  var state = idle()
+  if each(false, true) { _ = state.place(:sound(0)) }
+
+  order = each(Order.sound(60_000), Order.cross(Plan {}), Order.resume)
+  expect state.refusal(order, is_shutting_down: true) == :shutdown
+  expect state.refusal(:sound(60_001), is_shutting_down: true) == :shutdown
+
+  is_shutting_down = each(false, true)
+  expect state.refusal(order, is_behind_stop: true, is_shutting_down) == :behind_stop
+  expect state.refusal(:sound(60_001), is_behind_stop: true, is_shutting_down) == :beyond_far_bank
+}
+
 test "a withdrawn order leaves nothing behind, and the meter comes out of the water" {
   var state = idle(), tx = Tx.for_test()
   order = state.place(:sound(10_000))

@@ -9,7 +9,7 @@ import ./input
 import ./orders
 import ./protocol { Command }
 import ./rating { Rating }
-import ./state { Order, Shared, State }
+import ./state { Shared, State }
 import ./total { GaugingNumber }
 import ./units { Level, Seconds }
 
@@ -78,7 +78,6 @@ fn run_command(edit connection: listener.Connection, edit backlog: Backlog, comm
       stop()
       connection.send(protocol.ok_reply)
     }
-    :order(order) if backlog.is_stopped() => connection.send(stopped_order_reply(order))
     :order(order) => orders.run(edit connection, edit backlog, order)
     :gaugings => connection.send(protocol.gaugings_reply(book_now().value))
     :mark(number, is_used) => {
@@ -92,12 +91,6 @@ fn run_command(edit connection: listener.Connection, edit backlog: Backlog, comm
       connection.send(protocol.flow_reply(Rating(book.value), asked else now))
     }
   }
-}
-
-// A bad argument gets its usual answer, even behind a stopped order.
-fn stopped_order_reply(order: Order) -> Text {
-  is_bad = shared_state.read(Shared, state => state.is_beyond_far_bank(order))
-  if is_bad { protocol.refusal_reply(:beyond_far_bank) } else { protocol.stopped_reply }
 }
 
 fn book_now() -> Frozen<Book> { shared_state.read(Shared, state => state.book) }
