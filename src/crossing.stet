@@ -16,6 +16,7 @@ pub data Plan { first: SoundingCount = 20, extra: ExtraCount = 30, limits: Limit
 pub type Crossing {
   pub readonly width: Width,
   pub readonly plan: Plan,
+  pub readonly start: Int,  // when its CROSS was ordered, in simulated seconds
   pub readonly watch: LevelWatch,
   pub readonly soundings: List<Sounding> = [],  // from the left bank to the right
   pub readonly sounder: Sounder? = none,
@@ -42,11 +43,11 @@ spec fn may_sound(soundings: [Sounding], width: Width, plan: Plan, position: Int
 
 pub type Step = move(Motion) | sounded(Sounding) | done(Gauging)
 
-pub fn Crossing.new(width: Width, level: Level, plan: Plan) -> Crossing {
+pub fn Crossing.new(width: Width, level: Level, plan: Plan, start: Int) -> Crossing {
   claim result.width == width and result.plan == plan and result.watch.levels == [level]
-  claim result.soundings.is_empty()
+  claim result.start == start and result.soundings.is_empty()
 
-  Crossing { width, plan, watch: LevelWatch(level) }
+  Crossing { width, plan, start, watch: LevelWatch(level) }
 }
 
 pub fn Crossing.note_level(edit self, level: Level) {
@@ -74,7 +75,8 @@ pub spec fn Crossing.ends_in(self, gauging: Gauging) -> Bool {
 // Decides what to do in the next second.
 pub fn Crossing.advance(edit self, readings: Readings) -> Step {
   proved require readings.are_possible()
-  claim @width == old @width and @plan == old @plan and identical(@watch, old @watch)
+  claim @width == old @width and @plan == old @plan and @start == old @start
+  claim identical(@watch, old @watch)
   claim if result is :done(gauging) { (old self).ends_in(gauging) }
 
   // It keeps just the soundings that it reports.

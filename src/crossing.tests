@@ -2,7 +2,7 @@ import ./cableway { Cableway }
 import ./river { River }
 
 fn cross(river: River, plan: Plan) -> Gauging {
-  var cableway = Cableway(river), crossing = Crossing(river.width, river.level, plan)
+  var cableway = Cableway(river), crossing = Crossing(river.width, river.level, plan, start: 0)
   loop {
     match crossing.advance(cableway.readings()) {
       :move(motion) => cableway.tick(motion)

@@ -23,17 +23,16 @@ pub type Refusal = shutdown | beyond_far_bank | behind_stop | busy | nothing_sto
 pub type News = progress(Sounding) | sounded(Sounding) | gauged(Gauging, Total) | stopped
 
 type Work = sounding(Sounder) | crossing(Crossing)
-type Job { order: OrderId, start: Int, work: Work }
-
-// A stopped crossing belongs to no order, so it outlasts its caller and anyone may resume it.
-type Kept { start: Int, crossing: Crossing }
+type Job { order: OrderId, work: Work }
 
 pub type State {
   pub readonly cableway: Cableway,
   pub readonly time: Int = 0,  // simulated seconds since the server started
-  job: Job? = none,
-  kept: Kept? = none,
   pub readonly last_order: OrderId = 0,
+  job: Job? = none,
+
+  // A stopped crossing belongs to no order, so it outlasts its caller and anyone may resume it.
+  kept: Crossing? = none,
 
   // News outlives its job, so a caller that reads slowly doesn't hold up the machine.
   news: Table<OrderId, List<News>> = Table(),
@@ -55,20 +54,17 @@ pub type State {
   claim @book.last_number <= @last_order
   claim if @job is not none { @book.last_number < @last_order }
 
-  // A crossing spans this river, and no change of level gets past it.
-  claim if @job is some(job) and job.work is :crossing(crossing) {
+  // No crossing is kept while one is under way, so there's no copy that could finish it again.
+  claim if crossing_of(@job) is not none { @kept is none }
+
+  // Whether it's under way or kept, a crossing spans this river, and no change of level gets past
+  // it.
+  claim if (crossing_of(@job) else @kept) is some(crossing) {
     crossing.width == @cableway.river.width and crossing.watch.latest == @cableway.river.level
   }
 
-  // That goes for a stopped one too, which has nothing left of a sounding that was cut short.
-  claim if @kept is some(Kept { crossing, .. }) {
-    crossing.width == @cableway.river.width
-      and crossing.watch.latest == @cableway.river.level
-      and crossing.sounder is none
-  }
-
-  // No crossing is kept while one is under way, so there's no copy that could finish it again.
-  claim if @job is some(job) and job.work is :crossing(_) { @kept is none }
+  // A kept one has nothing left of a sounding that was cut short.
+  claim if @kept is some(kept) { kept.sounder is none }
 
   // The trolley never travels with the meter underwater, whatever the callers do.
   claim every method { travels_dry(old @cableway, @cableway) }
@@ -98,11 +94,10 @@ pub type State {
   claim every pub method except [place] {
     if old @kept is some(before) {
       @kept is some(after) and waits_on(before, after, @cableway.river.level)
-    } else if old @job is some(job)
-        and job.work is :crossing(crossing)
+    } else if crossing_of(old @job) is some(crossing)
         and @job is none
         and @book.last_number == old @book.last_number {
-      @kept is some(kept) and keeps_whole(kept, job.start, crossing)
+      @kept is some(kept) and keeps_whole(kept, crossing)
     } else {
       @kept is none
     }
@@ -159,46 +154,45 @@ spec fn taken(work: Work) -> [Sounding] {
 // The job is just what was ordered: new work that starts now, or the crossing that was kept.
 spec fn starts(job: Job, order: Order, before: State) -> Bool {
   match order {
-    :sound(position) => job.start == before.time
-      and job.work is :sounding(sounder)
-      and identical(sounder, Sounder(position))
-    :cross(plan) => job.start == before.time
-      and job.work is :crossing(crossing)
+    :sound(position) => job.work is :sounding(sounder) and identical(sounder, Sounder(position))
+    :cross(plan) => job.work is :crossing(crossing)
       and crossing.plan == plan
+      and crossing.start == before.time
       and crossing.watch.levels == [before.cableway.river.level]
       and crossing.soundings.is_empty()
-    :resume => before.kept is some(kept)
-      and job.start == kept.start
-      and job.work is :crossing(crossing)
-      and identical(crossing, kept.crossing)
+    :resume =>
+      before.kept is some(kept) and job.work is :crossing(crossing) and identical(crossing, kept)
   }
 }
 
-// The job keeps its caller, its start and what was asked for.
+// The job keeps its caller and what was asked for.
 spec fn carries_on(before: Job, after: Job, level: Level) -> Bool {
-  after.order == before.order and after.start == before.start and match before.work {
+  after.order == before.order and match before.work {
     :sounding(was) => after.work is :sounding(now) and now.position == was.position
     :crossing(was) => after.work is :crossing(now) and is_same_crossing(was, now, level)
   }
 }
 
+spec fn crossing_of(job: Job?) -> Crossing? {
+  if job is some(Job { work: :crossing(crossing), .. }) { crossing } else { none }
+}
+
 // It has lost only the sounding that was under way.
-spec fn keeps_whole(kept: Kept, start: Int, crossing: Crossing) -> Bool {
-  kept.start == start
-    and kept.crossing.plan == crossing.plan
-    and identical(kept.crossing.watch, crossing.watch)
-    and kept.crossing.soundings == crossing.soundings
+spec fn keeps_whole(kept: Crossing, crossing: Crossing) -> Bool {
+  kept.start == crossing.start
+    and kept.plan == crossing.plan
+    and identical(kept.watch, crossing.watch)
+    and kept.soundings == crossing.soundings
 }
 
-spec fn waits_on(before: Kept, after: Kept, level: Level) -> Bool {
-  after.start == before.start
-    and is_same_crossing(before.crossing, after.crossing, level)
-    and after.crossing.soundings == before.crossing.soundings
+spec fn waits_on(before: Crossing, after: Crossing, level: Level) -> Bool {
+  is_same_crossing(before, after, level) and after.soundings == before.soundings
 }
 
-// It keeps its plan, and it forgets no level and invents none.
+// It keeps its start and its plan, and it forgets no level and invents none.
 spec fn is_same_crossing(was: Crossing, now: Crossing, level: Level) -> Bool {
-  now.plan == was.plan
+  now.start == was.start
+    and now.plan == was.plan
     and (now.watch.levels == was.watch.levels or now.watch.levels == was.watch.levels + [level])
 }
 
@@ -232,9 +226,9 @@ pub fn State.change_river(edit self, level: Level, duration: Seconds) {
 }
 
 // A crossing lasts from its CROSS to its total, so it watches the river even while it's stopped.
-fn note_level(edit job: Job?, edit kept: Kept?, level: Level) {
+fn note_level(edit job: Job?, edit kept: Crossing?, level: Level) {
   if edit job is some(Job { work: :crossing(crossing), .. }) { crossing.note_level(level) }
-  if edit kept is some(Kept { crossing, .. }) { crossing.note_level(level) }
+  if edit kept is some(crossing) { crossing.note_level(level) }
 }
 
 // Why an order can't be placed now, if it can't. The first reason that applies wins. An order is
@@ -287,20 +281,17 @@ pub fn State.place(edit self, order: Order) -> OrderId fails Refusal {
 
   if @refusal(order) is some(reason) { fail reason }
 
-  (start, work) = match order {
-    :sound(position) => (@time, Work.sounding(Sounder(position)))
+  work: Work = match order {
+    :sound(position) => :sounding(Sounder(position))
     :cross(plan) => {
       @kept = none
-      (@time, Work.crossing(Crossing(@cableway.river.width, @cableway.river.level, plan)))
+      :crossing(Crossing(@cableway.river.width, @cableway.river.level, plan, start: @time))
     }
-    :resume => {
-      kept = @kept.take() else never
-      (kept.start, Work.crossing(kept.crossing))
-    }
+    :resume => :crossing(@kept.take() else never)
   }
 
   @last_order += 1
-  @job = Job { order: @last_order, start, work }
+  @job = Job { order: @last_order, work }
   @news.put(@last_order, [])
   @last_order
 }
@@ -323,12 +314,8 @@ pub fn State.stop(edit self, edit tx: Tx) {
   claim @job is none
   claim if old @job is some(job) { @unread(job.order).last() is some(:stopped) }
 
-  // A crossing loses only the sounding that's under way, and any other STOP leaves what's kept.
-  claim if old @job is some(job) and job.work is :crossing(crossing) {
-    @kept is some(kept) and keeps_whole(kept, job.start, crossing)
-  } else {
-    identical(@kept, old @kept)
-  }
+  // A STOP that ends no crossing leaves what's kept just as it was.
+  claim if crossing_of(old @job) is none { identical(@kept, old @kept) }
 
   @tell(edit tx, :stopped)
   @interrupt_job()
@@ -339,7 +326,7 @@ fn State.interrupt_job(edit self) {
   var job = @job.take() else return
   if edit job.work is :crossing(crossing) {
     crossing.interrupt()
-    @kept = Kept { start: job.start, crossing }
+    @kept = crossing
   }
 }
 
@@ -372,7 +359,8 @@ pub fn State.tick(edit self, edit tx: Tx) {
   claim if old @job is some(job) and @unread(job.order).size > (old self).unread(job.order).size {
     match @unread(job.order)[(old self).unread(job.order).size] {
       :progress(sounding) | :sounded(sounding) => sounding.position == @cableway.position
-      :gauged(_, total) => total.start == job.start and total.end == old @time
+      :gauged(_, total) =>
+        job.work is :crossing(crossing) and total.start == crossing.start and total.end == old @time
       :stopped => false
     }
   }
@@ -407,7 +395,7 @@ fn State.advance_job(edit self, edit tx: Tx) -> Motion? {
       :move(motion) => return motion
       :sounded(sounding) => @tell(edit tx, :progress(sounding))
       :done(gauging) => {
-        total = Total(gauging, @book.last_number + 1, job.start, @time)
+        total = Total(gauging, @book.last_number + 1, crossing.start, @time)
         @finish(edit tx, :gauged(gauging, total))
         @book.edit_value(book => book.add(total))
       }
