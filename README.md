@@ -229,7 +229,7 @@ Of the machine, whatever the callers and the river do:
   rightly and gets there, and that its reply is worded rightly and sent, is only tested.
 - The rules about the machine hold for each public method of `State`, including any that's added
   later. Code that changed the state in another way would go around them. There is none, and it
-  could only be in src/state.stet or in the seven small functions that src/main.stet lists.
+  could only be in src/state*.stet or in the seven small functions that src/main.stet lists.
 - The prover can't follow `pow`, `cos`, `atan` and the like, so the code holds their answers between
   bounds that mathematics gives (src/math_bounds.stet). That those bounds change no reading is only
   tested.
