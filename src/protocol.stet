@@ -18,7 +18,6 @@ pub type Command =
   | stop
   | gaugings
   | mark(number: GaugingNumber, is_used: Bool)
-  | mark_missing  // with a number that's too large for any gauging to have
   | rating
   | flow(Level?)
 
@@ -37,7 +36,10 @@ table Verb | usage: Str {
   flow     | "FLOW [4..10]"
 }
 
-pub type ParseError = unknown_command | bad_argument(usage: Text)
+pub type ParseError =
+  | unknown_command
+  | bad_argument(usage: Text)
+  | gauging_number_too_large  // it's well formed, but no book could hold that gauging
 
 pub fn is_blank(line: [u8]) -> Bool { line.all(byte => byte is ' ' | '\t') }
 
@@ -49,39 +51,37 @@ pub fn parse(line: [u8]) -> Command fails ParseError {
   parse_arguments(verb, words[1..]) else fail ParseError.bad_argument(verb.usage)
 }
 
+// Returns none for a bad argument, or for too many or too few.
 fn parse_arguments(verb: Verb, arguments: [Str]) -> Command? {
-  match verb {
-    :status => if arguments.is_empty() { :status } else { none }
-    :truth => if arguments.is_empty() { :truth } else { none }
-    :stop => if arguments.is_empty() { :stop } else { none }
-    :resume => if arguments.is_empty() { :order(:resume) } else { none }
-    :gaugings => if arguments.is_empty() { :gaugings } else { none }
-    :rating => if arguments.is_empty() { :rating } else { none }
-    :sound => {
-      [position] = arguments else return none
-      :order(:sound(try Position.of(try parse_decimal(position))))
-    }
-    :cross => :order(:cross(try parse_plan(arguments)))
-    :river => {
-      [level, duration] = arguments else return none
-      :river(try Level.of(try parse_decimal(level)), try Seconds.of(try duration.to_int()))
-    }
-    :accept => parse_mark(arguments, is_used: true)
-    :reject => parse_mark(arguments, is_used: false)
-    :flow => match arguments {
-      [] => :flow(none)
-      [level] => :flow(try Level.of(try parse_decimal(level)))
-      else => none
-    }
+  match (verb, arguments) {
+    (:status, []) => :status
+    (:truth, []) => :truth
+    (:river, [level, duration]) =>
+      :river(try parse_level(level), try Seconds.of(try duration.to_int()))
+    (:sound, [position]) => :order(:sound(try Position.of(try parse_decimal(position))))
+    (:cross, options) => :order(:cross(try parse_plan(options)))
+    (:stop, []) => :stop
+    (:resume, []) => :order(:resume)
+    (:gaugings, []) => :gaugings
+    (:accept, [number]) => :mark(try parse_gauging_number(number), is_used: true)
+    (:reject, [number]) => :mark(try parse_gauging_number(number), is_used: false)
+    (:rating, []) => :rating
+    (:flow, []) => :flow(none)
+    (:flow, [level]) => :flow(try parse_level(level))
+    else => none
   }
 }
 
-fn parse_mark(arguments: [Str], is_used: Bool) -> Command? {
-  [word] = arguments else return none
-  if word.to_int() is some(number) { return :mark(try GaugingNumber.of(number), is_used) }
+fn parse_level(word: Str) -> Level? { Level.of(try parse_decimal(word)) }
 
-  digits = word.trim_prefix("+").bytes
-  if not digits.is_empty() and digits.all(byte => byte.is_digit()) { :mark_missing } else { none }
+fn parse_gauging_number(word: Str) -> GaugingNumber? {
+  number = word.parse_int() catch error {
+    // A negative number is a bad argument, however large it is.
+    if error is :malformed or word.starts_with("-") { return none }
+    fail ParseError.gauging_number_too_large
+  }
+
+  GaugingNumber.of(number)
 }
 
 fn parse_plan(arguments: [Str]) -> Plan? {
@@ -108,6 +108,7 @@ pub fn parse_error_reply(error: ParseError) -> Text {
   match error {
     :unknown_command => "ERR unknown-command\n"
     :bad_argument(usage) => "ERR bad-argument usage: {usage}\n"
+    :gauging_number_too_large => no_gauging_reply
   }
 }
 

@@ -84,7 +84,6 @@ fn run_command(edit connection: listener.Connection, edit backlog: Backlog, comm
       is_in_book = mark(number, is_used)
       connection.send(if is_in_book { protocol.ok_reply } else { protocol.no_gauging_reply })
     }
-    :mark_missing => connection.send(protocol.no_gauging_reply)
     :rating => connection.send(protocol.rating_reply(Rating(book_now().value)))
     :flow(asked) => {
       (book, now) = shared_state.read(Shared, state => (state.book, state.cableway.river.level))
