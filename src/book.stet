@@ -1,7 +1,7 @@
 // The book of gaugings: the totals of finished crossings, and which of them the rating uses.
 import ./total { GaugingNumber, Total }
 
-const capacity = 1_000
+pub const capacity = 1_000
 
 pub data Entry { total: Total, is_used: Bool }
 

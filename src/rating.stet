@@ -3,17 +3,19 @@ part rating_lemmas
 
 import ./book { Book }
 import ./total { Total }
-import ./units { Level, TotalFlow, is_rounded, rounded }
+import ./units { Level, TotalFlow, is_rounded, max_total_flow, rounded }
 
 // A flow is doubtful if it's read between points that are further apart than this.
-const widest_gap = 1_000
+const widest_gap = 1_000  // mm
 
 // A point is scattered if a gauging's flow is further from its own than this percentage of it.
 const widest_scatter = 5
 
 // The used gaugings in `from..to`, once they're in order of level, and the sum of their flows.
 data Group { from: Int, to: Int, flow: Int }
-  where 0 <= from < to <= 1_000 and 0 <= flow <= (to - from) * 200_000_000_000
+  where 0 <= from < to <= book.capacity and 0 <= flow <= (to - from) * max_total_flow
+
+fn Group.size(self) -> Int { @to - @from }
 
 pub data Point { level: Level, flow: TotalFlow, gaugings: Int, doubtful: Int, is_scattered: Bool }
 
@@ -34,6 +36,9 @@ pub type Rating {
 
   // Each point is higher than those before it, and has no less flow.
   claim ascend(@points)
+
+// The specs don't call Group.size, so that a slip there doesn't change them too.
+spec fn size_of(group: Group) -> Int { group.to - group.from }
 
 spec fn is_by_level(totals: [Total]) -> Bool {
   every j in 0..totals.size {
@@ -62,8 +67,7 @@ spec fn are_gathered(groups: [Group], totals: [Total], end: Int) -> Bool {
 }
 
 spec fn is_just_above(upper: Group, lower: Group) -> Bool {
-  upper.from == lower.to
-    and upper.flow * (lower.to - lower.from) > lower.flow * (upper.to - upper.from)
+  upper.from == lower.to and upper.flow * size_of(lower) > lower.flow * size_of(upper)
 }
 
 // It has some gaugings and the sum of their flows, and leaves out none at its highest level.
@@ -78,7 +82,7 @@ spec fn is_group(group: Group, totals: [Total]) -> Bool {
 spec fn cannot_split(group: Group, totals: [Total]) -> Bool {
   group.to <= totals.size and every cut in group.from + 1..group.to {
     if totals[cut - 1].mean_level < totals[cut].mean_level {
-      totals[group.from..cut].sum(total => total.flow) * (group.to - group.from)
+      totals[group.from..cut].sum(total => total.flow) * size_of(group)
         >= group.flow * (cut - group.from)
     }
   }
@@ -120,7 +124,7 @@ pub fn Rating.new(book: Book) -> Rating {
 
 // Makes a group of each level's gaugings, and joins any that carries no more than the one below.
 fn gather(totals: [Total]) -> List<Group> {
-  proved require totals.size <= 1_000 and is_by_level(totals)
+  proved require totals.size <= book.capacity and is_by_level(totals)
   claim are_gathered(result, totals, totals.size)
   claim result.all(each => cannot_split(each, totals))
 
@@ -152,11 +156,11 @@ fn gather(totals: [Total]) -> List<Group> {
 
 // Compares their average flows, unrounded.
 fn Group.carries_more_than(self, other: Group) -> Bool {
-  @flow * (other.to - other.from) > other.flow * (@to - @from)
+  @flow * other.size() > other.flow * @size()
 }
 
 fn average(totals: [Total]) -> Point {
-  require 0 < totals.size <= 1_000
+  require 0 < totals.size <= book.capacity
   claim is_average(result, totals)
 
   flow = rounded(totals.sum(total => total.flow), totals.size)
@@ -212,8 +216,9 @@ spec fn bears_on(points: [Point], i: Int, level: Int) -> Bool {
 }
 
 spec fn rests_on(rated: RatedFlow, below: Point, above: Point) -> Bool {
+  one_meter = 1_000
   rated.doubts.has(:gauging) == (below.doubtful > 0 or above.doubtful > 0)
-    and rated.doubts.has(:gap) == (above.level - below.level > 1_000)
+    and rated.doubts.has(:gap) == (above.level - below.level > one_meter)
     and rated.doubts.has(:scatter) == (below.is_scattered or above.is_scattered)
 }
 

@@ -24,10 +24,10 @@ proof fn neighbors_ascend(totals: [Total], lower: Group, upper: Group, below: Po
   rounding_keeps_order(
     below.flow,
     lower.flow,
-    lower.to - lower.from,
+    size_of(lower),
     above.flow,
     upper.flow,
-    upper.to - upper.from,
+    size_of(upper),
   )
 }
 
@@ -44,8 +44,7 @@ proof fn join_cannot_split(totals: [Total], lower: Group, upper: Group, joined: 
   require joined.from == lower.from, joined.to == upper.to, joined.flow == lower.flow + upper.flow
   claim cannot_split(joined, totals)
 
-  (lower_size, upper_size) = (lower.to - lower.from, upper.to - upper.from)
-  size = joined.to - joined.from
+  (lower_size, upper_size, size) = (size_of(lower), size_of(upper), size_of(joined))
   prove every cut in joined.from + 1..joined.to {
     if totals[cut - 1].mean_level < totals[cut].mean_level {
       totals[joined.from..cut].sum(total => total.flow) * size >= joined.flow * (cut - joined.from)

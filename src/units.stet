@@ -24,7 +24,8 @@ pub type Speed = Int where 0 <= it <= 10_000
 pub type Flow = Int where 0 <= it <= 200_000_000
 
 // The flow of a whole crossing, which has up to 1,000 strips.
-pub type TotalFlow = Int where 0 <= it <= 200_000_000_000
+pub type TotalFlow = Int where 0 <= it <= max_total_flow
+pub const max_total_flow = 200_000_000_000
 
 // A span of simulated time, up to a week.
 pub type Seconds = Int where 0 <= it <= 604_800
