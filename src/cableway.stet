@@ -1,4 +1,5 @@
 // The trolley, winch and meter, and the river under them. Only this module can move them.
+import ./bounds
 import ./drag { Vertical }
 import ./river { River }
 import ./units { Angle, Level, Line, Position, Seconds, Speed }
@@ -35,10 +36,11 @@ pub fn Readings.wet_line(self) -> Int { @line - (cable_height - @level) }
 // What the instruments can really show. On the bed the meter is well under water, and only deep
 // water drags the line far.
 pub spec fn Readings.are_possible(self) -> Bool {
-  @line <= 13_600
-    and @angle <= 30_000
+  @line <= bounds.longest_line
+    and @angle <= bounds.worst.angle
     and if @touches_bed {
-      @wet_line() >= 3_000 or @wet_line() >= 400 and @angle <= 9_000
+      @wet_line() >= bounds.gentle.depth
+        or @wet_line() >= bounds.least_depth and @angle <= bounds.gentle.angle
     }
 }
 
@@ -47,7 +49,7 @@ pub type Cableway {
   pub readonly position: Position = 0,
   pub readonly line: Line = 0,
 } where position <= river.width
-  claim @line <= 13_600
+  claim @line <= bounds.longest_line
 
   // The trolley never travels with the meter underwater, whatever it's told and the river does.
   claim every method { travels_dry(old self, self) }

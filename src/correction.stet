@@ -1,5 +1,6 @@
 // Works out how deep the meter is when the current drags the line. These are a hydrographer's
 // air-line and wet-line corrections, and they use nothing but what the instruments show.
+import ./bounds { gentle, worst }
 import ./cableway { Readings, cable_height }
 import ./math_bounds { known_between }
 
@@ -14,6 +15,8 @@ const reading_error = 520_000_000
 // How far the meter is below the surface. It's negative in the air. It's the least whole depth that
 // the readings allow, so it's never too deep.
 pub fn meter_depth(readings: Readings) -> Int {
+  // The tests try it up to 45°, which is past any real drag. In the functions below, each bound
+  // that has no condition is for that angle, and is worked out as in bounds.Drag.
   proved require readings.angle <= 45_000
   claim never panics
   claim -20_000 <= result <= 20_000
@@ -22,14 +25,17 @@ pub fn meter_depth(readings: Readings) -> Int {
   claim if readings.wet_line() >= 0 { result <= readings.wet_line() }
 
   // The correction is small enough that a bed stays under water, and a setting within reach.
-  claim if readings.angle <= 30_000 { -700 <= readings.wet_line() - result <= 2_700 }
-  claim if readings.angle <= 9_000 { readings.wet_line() - result <= 300 }
+  claim if readings.angle <= worst.angle {
+    -bounds.most_added_in_air <= readings.wet_line() - result <= worst.correction
+  }
+
+  claim if readings.angle <= gentle.angle { readings.wet_line() - result <= gentle.correction }
 
   if readings.angle == 0 { return readings.wet_line() }
 
   radians = (F64(readings.angle) / 1000.0).to_radians()
-  prove if readings.angle <= 30_000 { radians <= 0.523_7 }
-  prove if readings.angle <= 9_000 { radians <= 0.157_1 }
+  prove if readings.angle <= worst.angle { radians <= worst.radians }
+  prove if readings.angle <= gentle.angle { radians <= gentle.radians }
   cosine = cosine_of(radians)
   bend = known_between(radians.sin().atanh() / radians.tan(), cosine, 1.0)
   (of_air, of_wet) = parts_to_take_off(cosine, bend)
@@ -40,8 +46,8 @@ pub fn meter_depth(readings: Readings) -> Int {
 fn cosine_of(radians: F64) -> F64 {
   proved require 0.0 <= radians <= 0.785_5
   claim 0.691 <= result <= 1.0
-  claim if radians <= 0.523_7 { result >= 0.862 }
-  claim if radians <= 0.157_1 { result >= 0.987 }
+  claim if radians <= worst.radians { result >= worst.cosine }
+  claim if radians <= gentle.radians { result >= gentle.cosine }
 
   known_between(radians.cos(), 1.0 - radians * radians / 2.0, 1.0)
 }
@@ -51,8 +57,8 @@ fn parts_to_take_off(cosine: F64, bend: F64) -> (Int, Int) {
   proved require 0.691 <= cosine <= bend <= 1.0
   claim never panics
   claim 0 <= result.0 <= 450_000_000 and 0 <= result.1 <= 190_000_000
-  claim if cosine >= 0.862 { result.0 <= 162_000_000 and result.1 <= 76_000_000 }
-  claim if cosine >= 0.987 { result.0 <= 14_000_000 and result.1 <= 7_000_000 }
+  claim if cosine >= worst.cosine { result.0 <= worst.of_air and result.1 <= worst.of_wet }
+  claim if cosine >= gentle.cosine { result.0 <= gentle.of_air and result.1 <= gentle.of_wet }
 
   // Above the water the line is straight, and slants at the angle that's read.
   line_per_air = 1.0 / cosine
@@ -64,13 +70,13 @@ fn parts_to_take_off(cosine: F64, bend: F64) -> (Int, Int) {
   of_wet = 1.0 - 1.0 / line_per_depth
   prove 0.0 <= of_air <= 0.449
   prove -1e-11 <= of_wet <= 0.189
-  prove if cosine >= 0.862 { of_air <= 0.161 and of_wet <= 0.075 }
-  prove if cosine >= 0.987 { of_air <= 0.013_5 and of_wet <= 0.006_8 }
-  prove if cosine >= 0.862 {
+  prove if cosine >= worst.cosine { of_air <= 0.161 and of_wet <= 0.075 }
+  prove if cosine >= gentle.cosine { of_air <= 0.013_5 and of_wet <= 0.006_8 }
+  prove if cosine >= worst.cosine {
     F64(parts(of_air)) <= 1.615e8 and F64(parts(of_wet)) <= 7.55e7
   }
 
-  prove if cosine >= 0.987 { F64(parts(of_air)) <= 1.36e7 and F64(parts(of_wet)) <= 6.9e6 }
+  prove if cosine >= gentle.cosine { F64(parts(of_air)) <= 1.36e7 and F64(parts(of_wet)) <= 6.9e6 }
   (parts(of_air), parts(of_wet))
 }
 

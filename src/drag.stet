@@ -3,6 +3,7 @@
 //
 // The current pushes evenly along the wet part, and the streamlined weight pulls straight down. So
 // the line is a parabola below the surface, and straight above it.
+import ./bounds { gentle, worst }
 import ./math_bounds { known_between }
 import ./river { mean_speed }
 import ./units { Angle, Depth, Line, Speed }
@@ -12,13 +13,13 @@ const drag_factor = 0.00475
 
 // One place on the river: `air` is the height of the cable above the water.
 pub data Vertical { air: Depth, depth: Depth }
-  where 400 <= depth <= 10_000 and air + depth <= 12_000
+  where bounds.least_depth <= depth <= bounds.greatest_depth and air + depth <= bounds.greatest_drop
 
 // The tangent of the line's angle above the water, with the meter `sunk` below the surface.
 fn Vertical.slope(self, sunk: Depth) -> F64 {
   require sunk <= @depth
-  claim 0.0 <= result <= 0.51
-  claim if sunk <= 3_000 { result <= 0.155 }
+  claim 0.0 <= result <= worst.slope
+  claim if sunk <= gentle.depth { result <= gentle.slope }
 
   drag_factor * mean_speed(@depth).powi(2) * F64(sunk) / 1000.0
 }
@@ -26,13 +27,13 @@ fn Vertical.slope(self, sunk: Depth) -> F64 {
 pub fn Vertical.angle(self, sunk: Depth) -> Angle {
   require sunk <= @depth
   claim never panics
-  claim result <= 30_000 and if sunk <= 3_000 { result <= 9_000 }
+  claim result <= worst.angle and if sunk <= gentle.depth { result <= gentle.angle }
 
   slope = @slope(sunk)
   radians = known_between(slope.atan(), 0.0, slope)
-  prove 0.0 <= radians <= 0.51
+  prove 0.0 <= radians <= worst.slope
   prove 0.0 <= radians.to_degrees() * 1000.0 <= 29_500.0
-  prove 0.0 <= (radians.to_degrees() * 1000.0).round() <= 30_000.0
+  prove 0.0 <= (radians.to_degrees() * 1000.0).round() <= F64(worst.angle)
   (radians.to_degrees() * 1000.0).round().to_int(0, 90_000)
     else panic("a slope is finite and not negative")
 }
@@ -41,7 +42,7 @@ pub fn Vertical.angle(self, sunk: Depth) -> Angle {
 pub fn Vertical.line_for(self, sunk: Depth) -> Line {
   require sunk <= @depth
   claim never panics
-  claim @air + sunk <= result <= 13_600
+  claim @air + sunk <= result <= bounds.longest_line
 
   slope = @slope(sunk)
   secant = (1.0 + slope * slope).sqrt()
@@ -51,12 +52,15 @@ pub fn Vertical.line_for(self, sunk: Depth) -> Line {
     (secant + known_between(slope.asinh() / slope, 1.0 / secant, 1.0)) / 2.0
   }
 
-  prove 1.0 <= secant <= 1.125
-  prove 0.999_999 <= wet_stretch <= 1.125
+  prove 1.0 <= secant <= bounds.greatest_stretch
+  prove 0.999_999 <= wet_stretch <= bounds.greatest_stretch
   extra = F64(@air) * (secant - 1.0) + F64(sunk) * (wet_stretch - 1.0)
   prove -0.1 <= extra <= 1_550.0
-  prove -0.5 <= extra.round() <= 1_600.0
-  @air + sunk + (extra.round().to_int(0, 1_600) else panic("drag takes only so much extra line"))
+  prove -0.5 <= extra.round() <= F64(bounds.most_extra_line)
+  @air
+    + sunk
+    + (extra.round().to_int(0, bounds.most_extra_line)
+      else panic("drag takes only so much extra line"))
 }
 
 // How far below the surface the meter is, which is 0 in the air, with this much line out.

@@ -1,5 +1,6 @@
 // The made-up river: a bed between two upright banks, and the water that runs over it.
 import random
+import ./bounds
 import ./math_bounds { known_between }
 import ./units { Depth, Level, Position, Seconds, Width }
 
@@ -79,7 +80,7 @@ pub fn River.tick(edit self) {
 
 pub fn River.depth_at(self, position: Position) -> Depth {
   require position <= @width
-  claim 400 <= result <= @level
+  claim bounds.least_depth <= result <= @level
 
   segment = min(position * bed_segments / @width, bed_segments - 1)
   along = position * bed_segments - segment * @width
@@ -89,7 +90,7 @@ pub fn River.depth_at(self, position: Position) -> Depth {
 
 // The speed in m/s averaged from the surface to the bed, by Manning's formula.
 pub fn mean_speed(depth: Depth) -> F64 {
-  claim if depth <= 10_000 { 0.0 <= result <= 3.27 }
+  claim if depth <= bounds.greatest_depth { 0.0 <= result <= bounds.greatest_speed }
 
   // The curve lies under its tangent at 8 m.
   meters = F64(depth) / 1000.0

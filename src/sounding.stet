@@ -1,4 +1,5 @@
 // Takes one sounding: travels to the place, finds the bed, and then times the current.
+import ./bounds
 import ./cableway { Motion, Readings }
 import ./correction { meter_depth }
 import ./units { Angle, Depth, Level, Line, Position, Speed }
@@ -22,7 +23,9 @@ pub type Sounder {
   bottom: Bottom? = none,
   speeds: List<Speed> = [],
 }
-  claim if @bottom is some(bottom) { bottom.depth <= bottom.level + 1_600 }
+  // Even uncorrected, the longest line shows no more than this. So the line reaches every setting.
+  claim if @bottom is some(bottom) { bottom.depth <= bottom.level + bounds.most_extra_line }
+
   claim if @bottom is none { @speeds.is_empty() }
   claim if @bottom is some(bottom) { @speeds.size <= seconds_to_time(bottom) }
 
