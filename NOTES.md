@@ -31,12 +31,17 @@ The machine and the river:
 - An order is answered as its last measurement ends. The idle machine then lifts the meter 1 m clear
   of the water, and stays where it is.
 - A `RIVER` command replaces any change of level that's under way.
-- A very fast change of level delays a sounding, since it takes the meter away from its setting.
+- Speed is the average of 40 seconds each at 0.8 and 0.2 of the depth, or at 0.6 in water under
+  0.75 m deep. Seconds in which the meter is dry, or over 2 cm from its setting, don't count, so a
+  very fast change of level delays a sounding.
 
 Crossings:
+- The first soundings are in the middles of `first` equal parts of the river, from left to right. No
+  place is sounded twice.
 - Strips meet halfway between soundings, and the outer two reach the banks.
 - Each extra sounding goes beside the strip with the most flow, halfway to the next sounding or the
-  bank, on the side where that strip reaches further.
+  bank, on the side where that strip reaches further. If that strip is under 3 mm wide, the crossing
+  ends instead.
 - Shares are shown rounded up, so they may add up to a little over 100.
 - A surge that passes is both a rise and a fall, however brief it is, and so is a dip that recovers.
 - A total's `end` is the second in which its `last-level` was read. That's the last one for which

@@ -1,34 +1,52 @@
 # River Gauging Cableway
 
-A TCP server that plays the trolley, winch and current meter of a cableway above a made-up river,
-so that field software can be tested in a flood. Callers order one sounding or a full crossing. The
-machine corrects for the current dragging its line, adds soundings where one strip carries too much
-of the water, and returns the total flow, strip by strip. It keeps those gaugings in a book, and
-rates the river from them, so that a caller can tell its flow from its level alone.
+Forecasters measure a river's flow from a cable that's strung between its banks. A trolley runs
+along the cable, and a winch lowers a current meter into the water on a weighted line. This program
+is a TCP server that plays that machine above a made-up river, so that field software can be tested
+in a flood without waiting for one.
 
-## Running it
+These are the words that it uses:
+- A **sounding** measures the water's depth and speed at one place. The current drags the line
+  downstream, so the machine corrects the depth for that.
+- A **strip** is the part of the river's width that one sounding stands for. Its flow is its width
+  times that depth and speed, and its **share** is its percentage of the whole flow.
+- A **crossing** takes soundings from bank to bank, and adds more where a strip's share is too
+  large.
+- A **gauging** is the result of a crossing. Its **total** gives the sum of the strips' flows. It's
+  marked **doubtful** if the river rose or fell too much meanwhile, or a share is still too large.
+  The server keeps its gaugings in a **book**.
+- A **rating** tells the river's flow from its level alone. It's made from the gaugings in the book.
+- An **order** is a command that puts the machine to work: `SOUND`, `CROSS` or `RESUME`.
+
+## Running a crossing
+Build the server and start it:
 
     stet build
     tmp/main --listen 127.0.0.1:9000
 
-`--seed N` picks the riverbed, `--width N` is 10 to 1000 m (60 by default), and `--pace N` is how
-many simulated seconds pass in a real one, from 1 to 3600 (60 by default). Nothing is saved. There
-is no sign-in, so listen only where every caller may stop the machine or flood the river.
-
-Then, in bash:
+Leave it running, and paste this into bash in another terminal. It orders a crossing of just two
+soundings, with no limit on a strip's share, and reads the five lines of the reply.
 
     exec 3<>/dev/tcp/127.0.0.1/9000
-    echo 'SOUND 27.5' >&3; head -n 1 <&3
-    echo 'CROSS first=2 share=100' >&3; head -n 5 <&3
+    echo 'CROSS first=2 share=100' >&3
+    head -n 5 <&3
 
-prints, over a few seconds, and with its own `start` and `end`:
+After about four seconds, you have the two soundings, their strips and the total. Only `start` and
+`end` will differ, since they count from when the server started.
 
-    OK position=27.500 depth=2.901 speed=1.436 level=5.000 line=9.904 angle=1.600
     SOUNDING position=15.000 depth=2.442 speed=1.280 level=5.000 line=9.443 angle=1.071
     SOUNDING position=45.000 depth=2.873 speed=1.426 level=5.000 line=9.876 angle=1.564
     STRIP from=0.000 to=30.000 position=15.000 depth=2.442 speed=1.280 flow=93.773 share=43.278
     STRIP from=30.000 to=60.000 position=45.000 depth=2.873 speed=1.426 flow=122.907 share=56.723
     OK flow=216.680 strips=2 number=1 start=193 end=425 mean-level=5.000 first-level=5.000 last-level=5.000 rise=0.000 fall=0.000 verdict=good
+
+So this gauging found a flow of 216.680 m³/s, with the river's level at 5 m. A plain `CROSS` takes
+20 soundings or more, and comes closer to the true 226.263.
+
+The server has three more options. `--seed N` picks the riverbed, `--width N` is 10 to 1000 m (60 by
+default), and `--pace N` is how many simulated seconds pass in a real one, from 1 to 3600 (60 by
+default). Nothing is saved. There is no sign-in, so listen only where every caller may stop the
+machine or flood the river.
 
 ## The protocol
 A command is one line, and its reply ends with a line that starts with `OK` or `ERR`. Units are m,
@@ -66,7 +84,7 @@ belongs to: the average of its soundings' levels, each weighted by its strip's f
 
 The total gives the river's greatest `rise` and `fall`, each from any level since the `CROSS` to any
 later one. It ends with `verdict=good`, or with `verdict=doubtful doubts=…`, which names each limit
-that was passed, in the order `rise,fall,share`.
+that was passed, in the order `rise,fall,share`. Reaching a limit exactly isn't doubtful.
 
 There is one machine, and an order gets `ERR busy` while another is under way. A connection's
 commands are answered one after another, so use a second connection to watch, stop or flood an
@@ -78,7 +96,7 @@ A line that's empty, or only spaces and tabs, is skipped with no reply. If a cal
 sending side partway through any other line, that line gets `ERR unfinished-line`, after the earlier
 replies. It isn't obeyed, since it may have been cut short.
 
-## Stopping the machine
+### Stopping the machine
 When a `STOP` ends a caller's order, every `SOUND`, `CROSS` and `RESUME` that's waiting behind it on
 that connection gets `ERR stopped` in its turn, and does nothing. An order is waiting if its whole
 line arrived before the `STOP`. Other waiting lines are answered as usual, and so is an order with a
@@ -89,7 +107,7 @@ A connection can be held ready for a `STOP`, even if it has never spoken, since 
 while the machine is idle. It gets `ERR idle` and is closed once it has been silent, and the machine
 idle, for an unbroken real minute, or up to five seconds later.
 
-## Resuming a crossing
+### Resuming a crossing
 A crossing, new or resumed, is stopped by a `STOP`, or once the server notices that its caller has
 hung up. Either way it's kept until it's resumed, or the machine takes a new `CROSS`. Single
 soundings may be ordered meanwhile. However they end, they leave it alone and are no part of it.
@@ -101,17 +119,18 @@ taken afresh. It may be stopped and resumed any number of times.
 The river is still watched while a crossing is stopped. So a rise or a fall in that time counts
 toward its verdict, even if it has passed by the `RESUME`.
 
-## The book
+### The book
 A crossing enters the book as it finishes, whether or not its caller reads the total. Single
 soundings and unfinished crossings don't. All callers share the book, and can use it while the
 machine is busy. Each reply shows it at one moment. A restart empties it.
 
-A good gauging starts as used, and a doubtful one as unused. `ACCEPT` and `REJECT` overrule that,
-but don't change its verdict. The book holds 1,000. To make room for another, the oldest unused
-gauging goes, or the oldest of all if every one is used.
+A gauging is **used** if it counts toward the rating. A good one starts as used, and a doubtful one
+as unused. `ACCEPT` and `REJECT` overrule that, but don't change its verdict. The book holds 1,000.
+To make room for another, the oldest unused gauging goes, or the oldest of all if every one is used.
 
-## The rating
-It's made of just the gaugings that are used now.
+### The rating
+The rating is a row of **points**, each a level and its flow. It's made of just the gaugings that
+are used now.
 1. Those with the same `mean-level` form a group. Groups are in order of level.
 2. While a group's average flow, unrounded, is no more than that of the group just below it, the two
    join.
@@ -150,106 +169,57 @@ Mean levels, points and these flows are rounded to the nearest thousandth, with 
   comes, even if its sender has left. So send `STOP` on a connection that has no order waiting.
 
 ## What's proved
-Of the gauging that a crossing hands over, however often it was stopped:
-- The strips cover the river's width exactly, with no gap or overlap, and each holds its sounding.
-- They're made of just the soundings that were reported during that crossing, to any of its callers,
-  one strip for each. No place is reported twice.
-- Each strip's flow is its width times its depth times its speed, to the nearest liter a second, and
-  the total is their sum.
-- It's doubtful exactly when the river's greatest rise, its greatest fall, or one strip's share is
-  over its limit in the `CROSS`. That rise and that fall are the greatest from any level since the
-  `CROSS` to any later one, including those while it was stopped.
-- It has at least `first` soundings, and at most `extra` more. It has too large a share only when it
-  has used them all, or an overloaded strip is under 3 mm wide.
-- The first soundings are one in each of `first` equal parts of the river. Each later one is in, or
-  on the edge of, a strip that was over the caller's limit at the time.
+`stet prove` shows that SPEC.md's three rules hold, whatever the callers and the river do:
+1. **The strips cover the river's width exactly,** with no gap or overlap.
+2. **The trolley never travels with the meter underwater.** In any second in which it moves, the
+   meter is above the water from start to end.
+3. **A crossing is doubtful exactly when it passes one of its limits** on a rise, a fall or a share.
+   Every level since its `CROSS` counts, including those while it was stopped.
 
-Of a stopped crossing:
-- A crossing that ends without entering the book is kept, whether a `STOP` ended it or its
-  connection gave it up. It has its options, its start and its finished soundings, and no reading
-  of one that was cut short.
-- It stays until the machine takes a `CROSS` or a `RESUME`. Meanwhile it only notes the river's
-  level, whatever else callers do.
-- `RESUME` is refused just when the machine is busy, nothing is kept or the server is stopping.
-  Otherwise it carries on with that very crossing.
-- Nothing is kept while a crossing is under way or as it finishes, so none can finish twice.
+It also proves these:
+- **Soundings.** A depth comes from a reading with the weight on the bed, and is never more than the
+  line would show if it hung straight. A speed is the average of a full set of readings at that
+  place, with the meter at the right depths.
+- **Crossings.** There is one strip for each sounding that was reported, each strip has the right
+  flow, and the total is their sum. A crossing takes its `first` soundings, and adds at most `extra`
+  more, only where a share is too large.
+- **Orders.** An order never displaces another, and its results are queued for its caller alone. The
+  trolley moves only toward the place that's being sounded.
+- **Stops.** A crossing that's cut short is kept with all its finished soundings, until the machine
+  takes a `CROSS` or a `RESUME`. `RESUME` carries on with that very crossing, and none can finish
+  twice.
+- **The book.** It gains each finished crossing's total, under a new number. A gauging leaves only a
+  full book, by the rule above. `ACCEPT` and `REJECT` change only whether one gauging is used.
+- **The rating.** Its points, flows and doubts follow the rules above, from just the used gaugings.
+  A higher level never has less flow, and every gauging behind a good flow is within 5% of its
+  point's flow.
+- **Crashes.** No simulated second can panic, and no index or whole-number arithmetic in this code
+  can fail, until a 64-bit counter runs out. Running out of memory isn't covered.
 
-Of the total and the book:
-- The total has that gauging's flow, levels and doubts, the next number, and the times at which its
-  `CROSS` was ordered and it finished. Its `mean-level` is the weighted average described above.
-- The book gains just the total that's queued for the caller, in the same second, and it's used just
-  if it's good. No number is given twice.
-- A gauging leaves only when a book of 1,000 gains another, and it's the one that the rule names.
-- The only other change is an `ACCEPT` or a `REJECT`, which sets whether that one gauging is used.
-  It changes no total or verdict, and nothing of the machine, the river or an order.
+`stet prove --list-claims` lists every claim.
 
-Of the rating that's made from a book:
-- Each used gauging is in just one point, and no other gauging is in any. A point has the rounded
-  averages of its gaugings, counts them and the doubtful ones, and is scattered just when one's flow
-  is over 5% from its own.
-- The groups are in order of level, and gaugings at one level are never parted. Each group's average
-  flow is more than that of the group below. Levels join only where they must: however a group is
-  cut between two levels, its upper part averages no more than its lower.
-- Every level from the lowest point to the highest has a flow, and no other level does. That flow is
-  the point's, or is on the line between its two points. It has the doubt `gauging` exactly when one
-  of them holds a doubtful gauging, `gap` exactly when they're over 1 m apart, and `scatter` exactly
-  when one of them is scattered.
-- Every gauging behind a good flow is within 5% of its point's flow.
-- A higher level never has less flow.
+## What's only tested
+`stet test --scripts` tries the rest, on a simulated network and on the built server.
+- **Accuracy.** The proofs take the instruments' readings as given, so they don't show that a
+  measurement is close to the truth. In the tests:
+  - A depth is never more than the real one, and at most 1 mm less, at every level and over every
+    height of the bed.
+  - In a steady river, a speed is within 1% of the real one, and a resumed crossing measures just
+    what an unstopped one would. A plain `CROSS` is within 3% of the true flow on the beds of seeds
+    1 to 20, though a few others are just outside that.
+  - The bounds that stand in for `pow`, `cos` and the like, which the prover can't follow, change no
+    reading.
+- **The wire.** The proofs start once a command reaches the machine or the book. Tests show that
+  each line is read rightly and gets there, and that its reply is worded rightly and sent, from the
+  book and the level of that moment.
+- **Waiting orders.** Those behind a stopped order are found and refused, and later ones are taken.
+- **Connections.** A silent one is closed only after its idle minute, a hang-up is noticed, a full
+  server turns callers away, and a shutdown is prompt. A connection gives up its order only as it
+  ends, or as the server stops.
+- **Progress.** The clock keeps its pace, the water gets to where `RIVER` sent it, orders finish,
+  and each extra sounding goes to the right place in its strip.
 
-Of each sounding, going by the readings that it's given:
-- Its depth comes from one reading that shows the weight on the bed, and is corrected for drag. It's
-  never more than the line would show if it hung straight.
-- Its speed is the average of speeds that were read at that place: 40 seconds at 0.6 of the depth if
-  that's under 0.75 m, and otherwise 40 each at 0.8 and 0.2. A second counts just when the meter is
-  in the water and within 2 cm of its setting.
-
-That those readings are true to the river, and reach the sounding unchanged each second, is only
-tested. So it isn't proved that a depth, a speed or a flow is close to the real one.
-
-Of the machine, whatever the callers and the river do:
-- In any second in which the trolley moves, the meter is above the water from start to end. No
-  command makes the trolley or the winch jump.
-- An idle machine takes any valid `SOUND` or `CROSS` until the server is stopping, and no order
-  after that.
-- A new order never displaces one that's under way. The trolley moves only toward the place that
-  this order is sounding, and a sounding is reported only with the trolley at its place.
-- An order ends only with its result, with a `STOP`, or when its own connection gives it up. That a
-  connection does so only as it ends, or as the server stops, is only tested.
-- An order's soundings and result are queued for that order alone, and a connection reads only the
-  queue of the order that it placed.
-- Of the commands, only `RIVER` changes where the water is heading, and just as its caller asked.
-  That the water then gets there is only tested.
-- No simulated second can panic: the physics stays in range, and an order's news has somewhere to
-  go. Nor can any index or whole-number arithmetic in this code fail. Both hold until a 64-bit
-  counter runs out.
-
-**Where the proofs stop:**
-- They say what a command does once it reaches the machine or the book. That each command is read
-  rightly and gets there, and that its reply is worded rightly and sent, is only tested.
-- The rules about the machine hold for each public method of `State`, including any that's added
-  later. Code that changed the state in another way would go around them. There is none, and it
-  could only be in src/state*.stet or in the seven small functions that src/main.stet lists.
-- The prover can't follow `pow`, `cos`, `atan` and the like, so the code holds their answers between
-  bounds that mathematics gives (src/math_bounds.stet). That those bounds change no reading is only
-  tested.
-- That a connection gives up just its own order isn't proved if it's ended by a panic, or by its
-  limit on memory or time. Running out of memory isn't covered at all.
-
-**Checked at run time:** that the made-up bed is in range, once, before the server listens; and that
-an order's queue is still there when its caller reads it, where a failure would end just that
-connection.
-
-**Also only tested:**
-- A depth is never more than the real one, and at most 1 mm less. That's tried at every level and
-  over every height of the bed.
-- In a steady river, a speed is within 1% of the real one. The usual crossing is within 3% of the
-  true flow on the beds of seeds 1 to 20, though a few others are just outside that.
-- In a steady river, a resumed crossing measures just what an unstopped one would.
-- Orders finish, and each extra sounding goes to the right place in its strip.
-- The orders that were waiting behind a stopped one are refused, and later ones are taken.
-- A silent connection is closed only after its idle minute, blank lines are skipped, and an
-  unfinished line isn't obeyed.
-- `GAUGINGS`, `RATING` and `FLOW` go by the book and the level of that moment.
-- Doubts come in their order, the clock keeps its pace, hang-ups are noticed, a full server turns
-  callers away, and a shutdown is prompt.
+Two things are checked as the server runs: that the made-up bed is in range, before it listens, and
+that an order's queue is still there when its caller reads it, where a failure would end just that
+connection. A connection that's ended by a panic, or by its limit on memory or time, should give up
+just its own order, but that's neither proved nor tested.
