@@ -183,8 +183,9 @@ It also proves these:
 - **Crossings.** There is one strip for each sounding that was reported, each strip has the right
   flow, and the total is their sum. A crossing takes its `first` soundings, and adds at most `extra`
   more, only where a share is too large.
-- **Orders.** An order never displaces another, and its results are queued for its caller alone. The
-  trolley moves only toward the place that's being sounded.
+- **Orders.** The machine refuses an order only for the reasons above, and never lets one displace
+  another. An order's results are queued for its caller alone. The trolley moves only toward the
+  place that's being sounded.
 - **Stops.** A crossing that's cut short is kept with all its finished soundings, until the machine
   takes a `CROSS` or a `RESUME`. `RESUME` carries on with that very crossing, and none can finish
   twice.
@@ -211,7 +212,7 @@ It also proves these:
     reading.
 - **The wire.** The proofs start once a command reaches the machine or the book. Tests show that
   each line is read rightly and gets there, and that its reply is worded rightly and sent, from the
-  book and the level of that moment.
+  book and the level of that moment, with any doubts in their order.
 - **Waiting orders.** Those behind a stopped order are found and refused, and later ones are taken.
 - **Connections.** A silent one is closed only after its idle minute, a hang-up is noticed, a full
   server turns callers away, and a shutdown is prompt. A connection gives up its order only as it
