@@ -17,6 +17,8 @@ proof fn neighbors_ascend(totals: [Total], lower: Group, upper: Group, below: Po
   claim below.level < above.level and below.flow <= above.flow
 
   top = totals[lower.to - 1].mean_level
+
+  // The lower group's levels are at most `top`, and the upper group's are all above it.
   sum_bounds(totals[lower.from..lower.to], total => total.mean_level, 4_000, top)
   sum_bounds(totals[upper.from..upper.to], total => total.mean_level, top + 1, 10_000)
   prove below.level <= top
